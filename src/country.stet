@@ -1,0 +1,56 @@
+// The unseen country: where each patch grows, and when it blooms.
+import random { Rng }
+import ./flowers { Day, Patch }
+import ./geometry { Angle, Point, origin }
+import ./levels { Level, flowers_of }
+
+// Bees fly no farther than this from the hives, in meters.
+pub const flight_range = 2000
+
+// Each day's new patches are scattered around a point that moves this far, so hives that stay put
+// are left behind.
+const daily_spread = 600
+const min_scatter = 600
+const max_scatter = 1800
+
+// A patch goes in the roomiest of this many places, which keeps patches apart.
+const candidates = 8
+
+// These opened before the season began, so that the first day has plenty to find.
+const early_patches = 2
+
+// The bloom moves across the country toward `spread`.
+pub data Country { patches: List<Patch>, spread: Angle }
+
+pub fn Country.new(level: Level, edit rng: Rng) -> Country {
+  var country = Country { patches: [], spread: rng.below(360) }
+  var kinds = flowers_of(level)
+  rng.shuffle(edit kinds)
+
+  for day in 0..=level.days {
+    count = if day == 0 { early_patches } else { level.new_patches }
+    for _ in 0..count {
+      flower = kinds[country.patches.size % kinds.size]
+      place = country.roomy_place(day, edit rng)
+      country.patches.push(Patch { flower, place, first_day: day })
+    }
+  }
+
+  country
+}
+
+fn Country.roomy_place(self, day: Day, edit rng: Rng) -> Point {
+  center = origin.toward(@spread, daily_spread * max(day - 1, 0))
+  places = List.filled_by(candidates, _ => {
+    center.toward(rng.below(360), rng.between(min_scatter, max_scatter))
+  })
+
+  places.max_by(place => @room_at(place)) else panic("there are candidates")
+}
+
+// The distance to the nearest patch, or to where the hives begin if that's nearer.
+fn Country.room_at(self, place: Point) -> Int {
+  var room: Int = place.distance_to(origin)
+  for patch in @patches { room = min(room, place.distance_to(patch.place)) }
+  room
+}

@@ -1,0 +1,88 @@
+// The player's markers, and what the beekeeper finds when walking out to them at dusk.
+import ./flowers { Day, Patch }
+import ./geometry { Meters, Point }
+
+// The jars of honey that a marker earns by finding a patch.
+pub const finders_reward = 10
+
+// `near_miss` is bare ground with a blooming patch within twice the marker's reach.
+pub type Outcome = unchecked | found(Patch) | already_found(Patch) | near_miss | bare
+
+pub data Marker { place: Point, day: Day, outcome: Outcome = :unchecked }
+
+pub type Markers { pub readonly all: List<Marker> }
+  // No patch rewards two markers.
+  claim every i in 0..@all.size {
+    every j in 0..i {
+      not (@all[i].outcome is :found(_) and @all[i].outcome == @all[j].outcome)
+    }
+  }
+
+pub fn Markers.new() -> Markers { Markers { all: [] } }
+
+pub fn Markers.add(edit self, place: Point, day: Day) {
+  claim @all == old @all + [Marker { place, day }]
+
+  @all.push(Marker { place, day })
+}
+
+// Takes back the latest marker, unless it has been checked.
+pub fn Markers.take_back(edit self) -> Bool {
+  if @all.last()?.outcome is not :unchecked { return false }
+  _ = @all.pop()
+  true
+}
+
+pub fn Markers.has_found(self, patch: Patch) -> Bool {
+  @all.any(marker => marker.outcome == :found(patch))
+}
+
+pub fn Markers.reward(self) -> Int {
+  finders_reward * @all.count(marker => marker.outcome is :found(_))
+}
+
+spec fn is_on(marker: Marker, patch: Patch, reach: Int) -> Bool {
+  patch.bloom_on(marker.day) is not none and marker.place.distance_to(patch.place) <= reach
+}
+
+// A reward is for a real patch under the marker. A marker gets none only if every patch under it
+// has rewarded another.
+spec fn is_fair(marker: Marker, all: [Marker], patches: [Patch], reach: Int) -> Bool {
+  match marker.outcome {
+    :unchecked => false
+    :found(patch) => patches.has(patch) and is_on(marker, patch, reach)
+    else => every patch in patches {
+      if is_on(marker, patch, reach) {
+        any other in all { other.outcome == :found(patch) }
+      }
+    }
+  }
+}
+
+// Gives each unchecked marker its outcome, in the order that they were placed.
+pub fn Markers.check(edit self, patches: [Patch], reach: Meters) {
+  claim @all.size == old @all.size
+  claim every i, before in old @all {
+    if before.outcome is :unchecked {
+      @all[i].place == before.place
+        and @all[i].day == before.day
+        and is_fair(@all[i], @all, patches, reach)
+    } else {
+      @all[i] == before
+    }
+  }
+
+  for i in 0..@all.size {
+    if @all[i].outcome is :unchecked { @all[i].outcome = @outcome_of(@all[i], patches, reach) }
+  }
+}
+
+fn Markers.outcome_of(self, marker: Marker, patches: [Patch], reach: Meters) -> Outcome {
+  blooming = patches.filter(patch => patch.bloom_on(marker.day) is not none)
+  in_reach = blooming.filter(patch => marker.place.distance_to(patch.place) <= reach)
+  if in_reach.first_where(patch => not @has_found(patch)) is some(patch) { return :found(patch) }
+  if in_reach.first() is some(patch) { return :already_found(patch) }
+
+  is_near = blooming.any(patch => marker.place.distance_to(patch.place) <= 2 * reach)
+  if is_near { :near_miss } else { :bare }
+}

@@ -1,0 +1,131 @@
+// One level, played through: days of marking, the honey each dusk, and the move overnight.
+import random { Rng }
+import ./colony { Colony, Surroundings }
+import ./country { Country, flight_range }
+import ./daylight { dusk, hour, tick }
+import ./flowers { Day, Patch }
+import ./geometry { Angle, Point, origin }
+import ./levels { Level }
+import ./markers { Marker, Markers }
+
+pub type Phase = daytime | evening | over
+
+// Where the hives stood on a day that has ended, and the jars that they gathered there.
+pub data Harvest { place: Point, jars: Int }
+
+pub type Season {
+  pub readonly phase: Phase,
+  pub readonly colony: Colony,
+  pub readonly markers: Markers,
+  pub readonly harvests: List<Harvest>,
+  pub readonly spread: Angle,
+  rng: Rng,
+}
+  // The hives move only overnight, and only to a marker.
+  claim every method {
+    @hives() == old @hives()
+      or (old @phase == :evening
+        and @day() == old @day() + 1
+        and any marker in @markers.all { marker.place == @hives() })
+  }
+
+pub fn Season.new(level: Level, seed: u64) -> Season {
+  var rng = random.new(seed)
+  land = Country.new(level, edit rng)
+  around = Surroundings { level, patches: land.patches, day: 1, hives: origin }
+  Season {
+    phase: :daytime,
+    colony: Colony.at_dawn(around, random.new(rng.next())),
+    markers: Markers.new(),
+    harvests: [],
+    spread: land.spread,
+    rng,
+  }
+}
+
+pub fn Season.level(self) -> Level { @colony.around.level }
+pub fn Season.day(self) -> Day { @colony.around.day }
+pub fn Season.hives(self) -> Point { @colony.around.hives }
+
+pub fn Season.honey(self) -> Int { @markers.reward() + @harvests.sum(harvest => harvest.jars) }
+pub fn Season.has_met_goal(self) -> Bool { @honey() >= @level().goal }
+
+pub fn Season.todays_markers(self) -> List<Marker> {
+  @markers.all.filter(marker => marker.day == @day())
+}
+
+pub fn Season.markers_left(self) -> Int { @level().markers - @todays_markers().size }
+
+// Returns false if the day is over, or its markers are used up.
+pub fn Season.mark(edit self, place: Point) -> Bool {
+  if @phase is not :daytime or @markers_left() == 0 { return false }
+  @markers.add(place, @day())
+  true
+}
+
+pub fn Season.take_back_marker(edit self) -> Bool { @markers.take_back() }
+
+pub fn Season.advance(edit self) {
+  if @phase is not :daytime { return }
+  @colony.advance()
+  if @colony.now >= dusk { @end_day() }
+}
+
+pub fn Season.wait_an_hour(edit self) {
+  for _ in 0..hour / tick { @advance() }
+}
+
+// The bees gather a whole day's honey, however early the player stops watching.
+pub fn Season.end_day(edit self) {
+  if @phase is not :daytime { return }
+  @markers.check(@colony.around.patches, @level().reach)
+  jars = gathered(@colony.around.patches, @hives(), @day())
+  @harvests.push(Harvest { place: @hives(), jars })
+  @phase = if @day() == @level().days { :over } else { :evening }
+}
+
+// A patch gives all of its nectar to hives that stand in it, a quarter at half the bees' range,
+// and none beyond it.
+fn gathered(patches: [Patch], hives: Point, day: Day) -> Int {
+  weighted = patches.sum(patch => {
+    bloom = patch.bloom_on(day) else return 0
+    nearness = max(flight_range - hives.distance_to(patch.place), 0)
+    bloom.nectar * nearness * nearness
+  })
+
+  weighted / (flight_range * flight_range)
+}
+
+// The markers that the hives may move to: today's, and earlier finds that will still be in bloom.
+pub fn Season.destinations(self) -> List<Marker> {
+  @markers.all.filter(marker => {
+    marker.day == @day()
+      or (marker.outcome is :found(patch) and patch.bloom_on(@day() + 1) is not none)
+  })
+}
+
+// The jars that hives at this place would gather tomorrow, from just the patches that were found.
+pub fn Season.forecast(self, place: Point) -> Int {
+  found = @colony.around.patches.filter(patch => @markers.has_found(patch))
+  gathered(found, place, @day() + 1)
+}
+
+// With no destination, the hives stay where they are.
+pub fn Season.start_next_day(edit self, destination: Marker?) {
+  require @phase == :evening
+  require if destination is some(marker) { @markers.all.has(marker) }
+  claim @hives() == (destination?.place else old @hives())
+
+  hives = destination?.place else @hives()
+  around = Surroundings { ..@colony.around, day: @day() + 1, hives }
+  @colony = Colony.at_dawn(around, random.new(@rng.next()))
+  @phase = :daytime
+}
+
+// The patches that no marker found, which are a secret until the season is over.
+pub fn Season.missed_patches(self) -> List<Patch> {
+  claim @phase == :over or result.is_empty()
+
+  if @phase is not :over { return [] }
+  @colony.around.patches.filter(patch => not @markers.has_found(patch))
+}

@@ -1,0 +1,66 @@
+fn first_opening(season: Season) -> Patch {
+  season.colony.around.patches.first_where(patch => patch.first_day == 1) else panic("none opens")
+}
+
+test "a day ends by itself at dusk, and the season after its last day" {
+  var season = Season.new(:meadow, 1)
+  for _ in 0..11 { season.wait_an_hour() }
+  expect season.phase == :daytime
+  season.wait_an_hour()
+  expect season.phase == :evening and season.missed_patches().is_empty()
+
+  season.start_next_day(none)
+  expect season.day() == 2 and season.colony.now == 0 and season.hives() == origin
+  season.end_day()
+  expect season.phase == :over and season.missed_patches().size == 6
+}
+
+test "each day has its own few markers" {
+  var season = Season.new(:meadow, 1)
+  for _ in 0..3 { expect season.mark(origin) }
+  expect not season.mark(origin)
+  expect season.take_back_marker() and season.markers_left() == 1
+
+  season.end_day()
+  expect not season.mark(origin) and not season.take_back_marker()
+  season.start_next_day(none)
+  expect season.markers_left() == 3 and not season.take_back_marker()
+}
+
+test "a find earns ten jars at dusk, once" {
+  var idle = Season.new(:meadow, 1), season = Season.new(:meadow, 1)
+  for _ in 0..2 { _ = season.mark(first_opening(season).place) }
+  expect season.honey() == 0
+
+  idle.end_day()
+  for _ in 0..2 { season.end_day() }
+  expect season.honey() == idle.honey() + 10
+}
+
+test "hives that move to an opening patch gather its full bloom" (level: Level, seed: u64) {
+  var season = Season.new(level, seed)
+  place = first_opening(season).place
+  _ = season.mark(place)
+  season.end_day()
+  forecast = season.forecast(place)
+  season.start_next_day(season.destinations()[0])
+  season.end_day()
+  expect season.hives() == place and season.harvests[1].jars >= forecast == 20
+}
+
+test "an earlier find is a destination until it has faded" {
+  var season = Season.new(:moor, 1)
+  _ = season.mark(first_opening(season).place)
+  _ = season.mark(origin)
+  for expected in [2, 1, 0] {
+    season.end_day()
+    expect season.destinations().size == expected
+    season.start_next_day(none)
+  }
+}
+
+test "nectar falls away with distance" {
+  patch = Patch { flower: :clover, place: origin, first_day: 1 }
+  jars = [0, 1000, 2000, 5000].map(east => gathered([patch], Point { east, north: 0 }, 2))
+  expect jars == [20, 5, 0, 0]
+}

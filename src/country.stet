@@ -1,7 +1,7 @@
 // The unseen country: where each patch grows, and when it blooms.
 import random { Rng }
 import ./flowers { Day, Patch }
-import ./geometry { Angle, Point, origin }
+import ./geometry { Angle, Point, origin, turn }
 import ./levels { Level, flowers_of }
 
 // Bees fly no farther than this from the hives, in meters.
@@ -12,6 +12,9 @@ pub const flight_range = 2000
 const daily_spread = 600
 const min_scatter = 600
 const max_scatter = 1800
+
+// Later patches lie closer in, since the hives will have moved off to one side.
+const max_later_scatter = 1300
 
 // A patch goes in the roomiest of this many places, which keeps patches apart.
 const candidates = 8
@@ -29,9 +32,11 @@ pub fn Country.new(level: Level, edit rng: Rng) -> Country {
 
   for day in 0..=level.days {
     count = if day == 0 { early_patches } else { level.new_patches }
-    for _ in 0..count {
+    for index in 0..count {
+      // One patch on the first day lies ahead, so that the hives can always follow the bloom.
+      arc = if day == 1 and index == 0 { 30 } else { 180 }
+      place = country.roomy_place(day, arc, edit rng)
       flower = kinds[country.patches.size % kinds.size]
-      place = country.roomy_place(day, edit rng)
       country.patches.push(Patch { flower, place, first_day: day })
     }
   }
@@ -39,10 +44,12 @@ pub fn Country.new(level: Level, edit rng: Rng) -> Country {
   country
 }
 
-fn Country.roomy_place(self, day: Day, edit rng: Rng) -> Point {
+// Chooses a place within `arc` degrees of the way that the bloom spreads.
+fn Country.roomy_place(self, day: Day, arc: Angle, edit rng: Rng) -> Point {
   center = origin.toward(@spread, daily_spread * max(day - 1, 0))
+  scatter = if day <= 1 { max_scatter } else { max_later_scatter }
   places = List.filled_by(candidates, _ => {
-    center.toward(rng.below(360), rng.between(min_scatter, max_scatter))
+    center.toward(turn(@spread, rng.between(-arc, arc)), rng.between(min_scatter, scatter))
   })
 
   places.max_by(place => @room_at(place)) else panic("there are candidates")

@@ -1,0 +1,123 @@
+// A surface for line drawings. Each cell of the terminal is a braille character of 2 by 4 dots,
+// which makes the dots about square.
+import math { tau }
+import extra/tui { Color, Frame, Style }
+import ./geometry { nearest }
+
+// A position in dots, from the top left.
+pub data Spot { x: F64, y: F64 }
+
+// `degrees` is clockwise from straight up.
+pub fn Spot.toward(self, degrees: F64, length: F64) -> Spot {
+  radians = degrees.to_radians()
+  Spot { x: @x + radians.sin() * length, y: @y - radians.cos() * length }
+}
+
+pub fn Spot.heading_to(self, other: Spot) -> F64 { (other.x - @x).atan2(@y - other.y).to_degrees() }
+
+// A cell has only one color, so ink on a higher layer takes the whole cell from a lower one.
+pub data Ink { color: Color, layer: u8 }
+
+data Cell { background: Color, dots: u8 = 0, ink: Ink = Ink { color: :usual, layer: 0 } }
+data Label { column: Int, row: Int, text: Text, style: Style }
+
+pub type Sketch {
+  pub readonly columns: Size,
+  pub readonly rows: Size,
+  cells: List<Cell>,
+  labels: List<Label>,
+}
+
+const blank_braille = 0x2800
+const braille_bits: [[u8; 2]; 4] = [[0x01, 0x08], [0x02, 0x10], [0x04, 0x20], [0x40, 0x80]]
+
+pub fn Sketch.new(columns: Size, rows: Size, background: Color) -> Sketch {
+  Sketch { columns, rows, cells: List.filled(columns * rows, Cell { background }), labels: [] }
+}
+
+pub fn Sketch.width(self) -> F64 { F64(@columns * 2) }
+pub fn Sketch.height(self) -> F64 { F64(@rows * 4) }
+
+// This is the middle of a cell, so that a label there is centered too.
+pub fn Sketch.center(self) -> Spot {
+  Spot { x: F64(@columns / 2 * 2) + 0.4, y: F64((@rows - 1) / 2 * 4) + 2.0 }
+}
+
+// The radius of the largest circle that fits.
+pub fn Sketch.radius(self) -> F64 { min(@width(), @height()) / 2.0 - 2.0 }
+
+fn Sketch.index_of(self, column: Int, row: Int) -> Int? {
+  if 0 <= column < @columns and 0 <= row < @rows { row * @columns + column } else { none }
+}
+
+pub fn Sketch.dot(edit self, spot: Spot, ink: Ink) {
+  (x, y) = (nearest(spot.x), nearest(spot.y))
+  index = @index_of(x.floor_div(2), y.floor_div(4)) else return
+  edit cell = @cells[index]
+  if ink.layer < cell.ink.layer { return }
+  if ink.layer > cell.ink.layer { cell.dots = 0 }
+  cell.dots |= braille_bits[y % 4][x % 2]
+  cell.ink = ink
+}
+
+// `spacing` is the distance between dots, so more than 1 gives a dotted line.
+pub fn Sketch.line(edit self, from: Spot, to: Spot, ink: Ink, spacing: F64 = 1.0) {
+  (across, down) = (to.x - from.x, to.y - from.y)
+  steps = max(nearest((max(across.abs(), down.abs()) / spacing).ceil()), 1)
+  for step in 0..=steps {
+    share = F64(step) / F64(steps)
+    @dot(Spot { x: from.x + across * share, y: from.y + down * share }, ink)
+  }
+}
+
+pub fn Sketch.ring(edit self, center: Spot, radius: F64, ink: Ink, spacing: F64 = 1.0) {
+  steps = 4 * max(nearest(tau * radius / spacing / 4.0), 1)
+  for step in 0..steps {
+    @dot(center.toward(360.0 * F64(step) / F64(steps), radius), ink)
+  }
+}
+
+// Colors the background of each cell, by the spot at its middle.
+pub fn Sketch.shade(edit self, color_at: fn(Spot) -> Color) {
+  for row in 0..@rows {
+    for column in 0..@columns {
+      middle = Spot { x: F64(column * 2) + 0.5, y: F64(row * 4) + 1.5 }
+      @cells[row * @columns + column].background = color_at(middle)
+    }
+  }
+}
+
+// Text covers every dot. It keeps the background that it begins on, unless its style has one.
+pub fn Sketch.write(edit self, column: Int, row: Int, text: Str, style: Style) {
+  @labels.push(Label { column, row, text, style })
+}
+
+// Writes text that's centered on a spot.
+pub fn Sketch.label(edit self, spot: Spot, text: Str, style: Style) {
+  column = nearest(spot.x).floor_div(2) - text.char_count() / 2
+  @write(column, nearest(spot.y).floor_div(4), text, style)
+}
+
+pub fn Sketch.paint(self, edit frame: Frame) {
+  for index, cell in @cells {
+    glyph = Char.of(blank_braille + u32(cell.dots)) else panic("every braille pattern exists")
+
+    // Without color, dimming is all that sets the backdrop apart.
+    style = Style { color: cell.ink.color, background: cell.background, dim: cell.ink.layer <= 1 }
+    frame.put(
+      index % @columns,
+      index / @columns,
+      if cell.dots == 0 { " " } else { "{glyph}" },
+      style,
+    )
+  }
+
+  for label in @labels {
+    var style = label.style
+    if style.background is :usual and @index_of(label.column, label.row) is some(index) {
+      style.background = @cells[index].background
+    }
+
+    frame.put(label.column, label.row, label.text, style)
+  }
+}

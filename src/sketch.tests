@@ -1,0 +1,41 @@
+const low = Ink { color: :red, layer: 2 }
+const high = Ink { color: :blue, layer: 3 }
+
+fn drawn(draw: fn(edit Sketch)) -> Text {
+  var sketch = Sketch.new(3, 1, :usual), frame = Frame.new((3, 1))
+  draw(edit sketch)
+  sketch.paint(edit frame)
+  frame.text().trim_end()
+}
+
+fn at(x: F64, y: F64) -> Spot { Spot { x, y } }
+
+test "a line is drawn in braille, and cut off at the edges" {
+  expect drawn((edit sketch) => sketch.line(at(-9.0, 0.0), at(20.0, 0.0), low)) == "⠉⠉⠉"
+  expect drawn((edit sketch) => sketch.line(at(0.0, -9.0), at(0.0, 9.0), low)) == "⡇"
+}
+
+test "the higher layer takes a cell, whichever is drawn first" {
+  text = drawn((edit sketch) => {
+    sketch.dot(at(0.0, 3.0), high)
+    sketch.line(at(0.0, 0.0), at(5.0, 0.0), low)
+    sketch.dot(at(5.0, 3.0), high)
+  })
+
+  expect text == "⡀⠉⢀"
+}
+
+test "a label covers the dots" {
+  text = drawn((edit sketch) => {
+    sketch.label(sketch.center(), "x", Style {})
+    sketch.line(at(0.0, 0.0), at(5.0, 0.0), high)
+  })
+
+  expect text == "⠉x⠉"
+}
+
+test "headings are clockwise from up" {
+  right = at(0.0, 0.0).toward(90.0, 5.0)
+  expect nearest(right.x) == 5 and nearest(right.y) == 0
+  expect nearest(right.heading_to(at(5.0, -3.0))) == 0
+}

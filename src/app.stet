@@ -1,8 +1,14 @@
 // The state of the interface, and what the player can do to it. It knows nothing about the screen.
+import ./colony { forager_count }
 import ./levels { Level }
 import ./season { Season }
+import ./tracing { Tracing }
 
-pub type App { pub readonly season: Season, pub readonly is_paused: Bool = false }
+pub type App {
+  pub readonly season: Season,
+  pub readonly is_paused: Bool = false,
+  pub readonly tracing: Tracing? = none,
+}
 
 pub fn App.new(level: Level, seed: u64) -> App { App { season: Season.new(level, seed) } }
 
@@ -13,3 +19,24 @@ pub fn App.tick(edit self) {
 pub fn App.toggle_pause(edit self) { @is_paused = not @is_paused }
 
 pub fn App.wait_an_hour(edit self) { @season.wait_an_hour() }
+
+// Does nothing if that bee isn't dancing, or if this dance is already being followed.
+pub fn App.follow(edit self, bee: Size) {
+  dance = @season.colony.dance_of(bee) else return
+  if not @is_following(bee) { @tracing = Tracing { bee, dance, since: @season.colony.now } }
+}
+
+fn App.is_following(self, bee: Size) -> Bool {
+  @tracing is some(current) and current.bee == bee and current.is_dancing(@season.colony.now)
+}
+
+// Follows the next dancer by number.
+pub fn App.follow_next(edit self) {
+  first = if @tracing is some(current) { current.bee + 1 } else { 0 }
+  for step in 0..forager_count {
+    bee = (first + step) % forager_count
+    if @season.colony.dance_of(bee) is not none { return @follow(bee) }
+  }
+}
+
+pub fn App.stop_following(edit self) { @tracing = none }

@@ -10,6 +10,11 @@ pub const plain = Style { color: cream, background: night }
 pub const quiet = Style { color: :rgb(160, 145, 115), background: night }
 pub const bright = Style { color: gold, background: night, bold: true }
 
+// For text on a drawing, which keeps the background there.
+pub const caption = Style { color: cream }
+pub const faint = Style { color: :rgb(175, 160, 130) }
+pub const sunlit = Style { color: gold, bold: true }
+
 pub table color_of(flower: Flower) -> Color {
   :clover    => :rgb(255, 140, 190)
   :mustard   => :rgb(240, 240, 70)

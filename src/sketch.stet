@@ -79,12 +79,28 @@ pub fn Sketch.ring(edit self, center: Spot, radius: F64, ink: Ink, spacing: F64 
 
 // Colors the background of each cell, by the spot at its middle.
 pub fn Sketch.shade(edit self, color_at: fn(Spot) -> Color) {
-  for row in 0..@rows {
-    for column in 0..@columns {
-      middle = Spot { x: F64(column * 2) + 0.5, y: F64(row * 4) + 1.5 }
-      @cells[row * @columns + column].background = color_at(middle)
+  for index, edit cell in @cells {
+    cell.background = color_at(middle_of(index % @columns, index / @columns))
+  }
+}
+
+// Fades what has been drawn inside a circle, so that what's drawn there next stands out.
+pub fn Sketch.darken(edit self, center: Spot, radius: F64) {
+  for index, edit cell in @cells {
+    middle = middle_of(index % @columns, index / @columns)
+    if (middle.x - center.x).hypot(middle.y - center.y) <= radius {
+      cell.background = darker(cell.background)
+      cell.ink.color = darker(cell.ink.color)
     }
   }
+}
+
+fn darker(color: Color) -> Color {
+  if color is :rgb(red, green, blue) { :rgb(red / 2, green / 2, blue / 2) } else { color }
+}
+
+fn middle_of(column: Int, row: Int) -> Spot {
+  Spot { x: F64(column * 2) + 0.5, y: F64(row * 4) + 1.5 }
 }
 
 // Text covers every dot. It keeps the background that it begins on, unless its style has one.

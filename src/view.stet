@@ -29,13 +29,42 @@ fn is_typed(char: Char) -> Bool { ui.is_pressed(:char(char)) }
 
 fn daytime(edit app: App) {
   header(app.season)
-  pane((edit sketch) => comb_view.draw_floor(edit sketch, app.season.colony))
-  key_line([("z", "wait"), ("p", if app.is_paused { "resume" } else { "pause" }), ("q", "quit")])
+  comb_half(app)
+  key_line([
+    ("1-6", "follow"),
+    ("Esc", "back"),
+    ("z", "wait"),
+    ("p", if app.is_paused { "resume" } else { "pause" }),
+    ("q", "quit"),
+  ])
 
+  for bee, digit in "123456".char_list() {
+    if is_typed(digit) { app.follow(bee) }
+  }
+
+  if ui.is_pressed(:tab) { app.follow_next() }
+  if ui.is_pressed(:escape) { app.stop_following() }
   if is_typed('z') { app.wait_an_hour() }
   if is_typed('p') { app.toggle_pause() }
   if is_typed('q') { ui.quit() }
   if not app.is_paused and ui.every("tick", Duration.from_ms(tick)) { app.tick() }
+}
+
+fn comb_half(app: App) {
+  (colony, level) = (app.season.colony, app.season.level())
+  ui.column(width: :fill, () => {
+    if app.tracing is some(tracing) {
+      pane((edit sketch) => comb_view.draw_close_up(edit sketch, tracing, colony.now))
+      ui.label(comb_view.timings(tracing, colony.now), style: plain, align: :center)
+    } else {
+      pane((edit sketch) => comb_view.draw_floor(edit sketch, colony))
+      ui.label(
+        "runs err by up to {level.degrees}° and {level.percent}%",
+        style: quiet,
+        align: :center,
+      )
+    }
+  })
 }
 
 fn pane(draw: fn(edit Sketch)) {

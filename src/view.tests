@@ -53,3 +53,30 @@ test "the day waits while the terminal is too small" {
   _ = game.watch(1s)
   expect game.app.season.colony.now == 0
 }
+
+test "following a dancer times the runs that are seen, and keeps them after she has gone" {
+  var game = Game()
+  _ = game.press("\t")
+  expect game.app.tracing is none
+
+  _ = game.watch(12s)
+  expect game.press("1").contains("no runs timed")
+  tracing = game.app.tracing else panic("she's dancing by now")
+  screen = game.watch(25s)
+  expect screen.contains("she has gone") and screen.contains(tracing.dance.visit.patch.flower.name)
+
+  seen = tracing.runs_seen(game.app.season.colony.now)
+  expect 0 < seen.size < tracing.dance.runs.size
+  expect screen.contains("{sun_at(seen[0].start)}-{sun_at(seen[seen.size - 1].start)}°")
+  expect screen.contains("{(F64(seen[0].duration) / 1000.0).to_fixed(1)} ")
+  expect game.press("\x1b").contains("runs err by up to 8° and 8%")
+}
+
+test "Tab goes to the next dancer, and her own number doesn't wipe the chalk" {
+  var game = Game()
+  _ = game.watch(12s)
+  _ = game.press("\t\t")
+  expect game.app.tracing?.bee == 1
+  before = game.watch(3s)
+  expect game.press("2") == before
+}

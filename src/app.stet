@@ -1,4 +1,5 @@
 // The state of the interface, and what the player can do to it. It knows nothing about the screen.
+import ./aim { Aim }
 import ./colony { forager_count }
 import ./levels { Level }
 import ./season { Season }
@@ -8,6 +9,7 @@ pub type App {
   pub readonly season: Season,
   pub readonly is_paused: Bool = false,
   pub readonly tracing: Tracing? = none,
+  pub readonly aim: Aim = Aim {},
 }
 
 pub fn App.new(level: Level, seed: u64) -> App { App { season: Season.new(level, seed) } }
@@ -40,3 +42,10 @@ pub fn App.follow_next(edit self) {
 }
 
 pub fn App.stop_following(edit self) { @tracing = none }
+
+pub fn App.move_aim(edit self, degrees: Int, meters: Int) { @aim = @aim.moved(degrees, meters) }
+
+// The advice line already says when the markers have run out.
+pub fn App.place_marker(edit self) { _ = @season.mark(@aim.place(@season.hives())) }
+
+pub fn App.take_back_marker(edit self) { _ = @season.take_back_marker() }

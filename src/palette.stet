@@ -5,6 +5,7 @@ import ./flowers { Flower }
 pub const night: Color = :rgb(20, 16, 10)
 pub const cream: Color = :rgb(240, 228, 200)
 pub const gold: Color = :rgb(255, 196, 48)
+pub const sky: Color = :rgb(90, 215, 255)
 
 pub const plain = Style { color: cream, background: night }
 pub const quiet = Style { color: :rgb(160, 145, 115), background: night }

@@ -1,9 +1,10 @@
 // How the screen is laid out, and what each key does.
 import extra/term_ui as ui
-import extra/tui { Run }
+import extra/tui { Key, Run, Style }
 import ./app { App }
 import ./comb_view
 import ./daylight { clock_text, sun_at, tick }
+import ./map_view
 import ./palette { bright, plain, quiet }
 import ./season { Season }
 import ./sketch { Sketch }
@@ -29,25 +30,82 @@ fn is_typed(char: Char) -> Bool { ui.is_pressed(:char(char)) }
 
 fn daytime(edit app: App) {
   header(app.season)
-  comb_half(app)
+  ui.row(height: :fill, () => {
+    comb_half(app)
+    map_half(app)
+  })
+
+  ui.label(" {advice(app)}", style: plain)
   key_line([
     ("1-6", "follow"),
     ("Esc", "back"),
+    ("←→↑↓", "aim"),
+    ("Space", "mark"),
     ("z", "wait"),
-    ("p", if app.is_paused { "resume" } else { "pause" }),
     ("q", "quit"),
   ])
 
+  watching_keys(edit app)
+  marking_keys(edit app)
+  if is_typed('z') { app.wait_an_hour() }
+  if is_typed('p') { app.toggle_pause() }
+  if is_typed('q') { ui.quit() }
+  if not app.is_paused and ui.every("tick", Duration.from_ms(tick)) { app.tick() }
+}
+
+fn watching_keys(edit app: App) {
   for bee, digit in "123456".char_list() {
     if is_typed(digit) { app.follow(bee) }
   }
 
   if ui.is_pressed(:tab) { app.follow_next() }
   if ui.is_pressed(:escape) { app.stop_following() }
-  if is_typed('z') { app.wait_an_hour() }
-  if is_typed('p') { app.toggle_pause() }
-  if is_typed('q') { ui.quit() }
-  if not app.is_paused and ui.every("tick", Duration.from_ms(tick)) { app.tick() }
+}
+
+// Each key turns the aim by some degrees, or moves it out by some meters.
+const aim_keys: List<(Key, Int, Int)> = [
+  (:left, -3, 0),
+  (:right, 3, 0),
+  (:up, 0, 50),
+  (:down, 0, -50),
+  (:char('a'), -15, 0),
+  (:char('d'), 15, 0),
+  (:char('w'), 0, 250),
+  (:char('s'), 0, -250),
+]
+
+fn marking_keys(edit app: App) {
+  for (key, degrees, meters) in aim_keys {
+    if ui.is_pressed(key) { app.move_aim(degrees, meters) }
+  }
+
+  if is_typed(' ') { app.place_marker() }
+  if is_typed('u') { app.take_back_marker() }
+}
+
+fn advice(app: App) -> Text {
+  if app.is_paused {
+    return "Paused. You can still aim and mark. Press p to go on."
+  }
+
+  if app.season.markers_left() == 0 { return "Every marker is out. Press u to take one back." }
+  if app.tracing is not none {
+    return "Straight up means toward the sun, and each second of waggling is a kilometer."
+  }
+
+  if app.season.colony.foragers.any(activity => activity is :dancing(_)) {
+    return "Press a dancer's number to follow her. Its color is the pollen that she carries."
+  }
+
+  "Nobody is dancing. Wait for a forager to come home."
+}
+
+fn map_half(app: App) {
+  ui.column(width: :fill, () => {
+    pane((edit sketch) => map_view.draw_by_day(edit sketch, app.season, app.aim))
+    reading = "aim {app.aim.bearing}°, {map_view.kilometers(app.aim.distance)}"
+    ui.label(reading, style: Style { ..plain, color: palette.sky }, align: :center)
+  })
 }
 
 fn comb_half(app: App) {

@@ -1,5 +1,9 @@
 // A Session runs the view with no terminal.
+import ./geometry { Point }
 import ./levels { Level }
+
+const up = "\x1b[A"
+const left = "\x1b[D"
 
 type Game { app: App, session: ui.Session }
 
@@ -29,6 +33,17 @@ fn Game.watch(edit self, time: Duration) -> Text {
   @screen()
 }
 
+// The drawing that begins at this column: 0 for the comb, or 40 for the map.
+fn half(screen: Str, column: Size) -> Text {
+  var text = ""
+  for line in screen.lines()[1..21] {
+    for char in line.pad_end(80).char_list()[column..column + 40] { text.push_char(char) }
+    text.add("\n")
+  }
+
+  text
+}
+
 test "the clock and the sun move, unless the game is paused" {
   var game = Game()
   expect game.screen().contains("06:00   ☼ sun 90°")
@@ -40,7 +55,7 @@ test "the clock and the sun move, unless the game is paused" {
 
 test "each dancer is numbered" {
   var game = Game()
-  comb = game.press("z").lines()[1..21].join("\n")
+  comb = half(game.press("z"), 0)
   for bee in 0..6 {
     expect comb.contains(" {bee + 1} ") == (game.app.season.colony.dance_of(bee) is not none)
   }
@@ -79,4 +94,23 @@ test "Tab goes to the next dancer, and her own number doesn't wipe the chalk" {
   expect game.app.tracing?.bee == 1
   before = game.watch(3s)
   expect game.press("2") == before
+}
+
+test "a marker goes where the aim is, and can be taken back" {
+  var game = Game()
+  expect game.press("ddddddd{left.repeat(5)}w{up}").contains("aim 90°, 1.30 km")
+  map = half(game.press(" "), 40)
+  expect game.app.season.markers.all.map(marker => marker.place) == [Point { east: 1300, north: 0 }]
+  expect map.lines().any(line => line.cut_text("⌂").1?.contains("▲") == true)
+  expect map.contains("2 left")
+
+  expect game.press("    ").contains("Every marker is out")
+  expect game.press("u").contains("1 left")
+}
+
+test "the map gives nothing away while the bees dance" (level: Level, seed: u64) {
+  var game = Game(level, seed), other = Game(level, 0)
+  for keys in ["", "z", "1 z", "dd 2zz"] {
+    expect half(game.press(keys), 40) == half(other.press(keys), 40)
+  }
 }

@@ -1,7 +1,9 @@
 // The state of the interface, and what the player can do to it. It knows nothing about the screen.
 import ./aim { Aim }
 import ./colony { forager_count }
+import ./geometry { Point }
 import ./levels { Level }
+import ./markers { Marker }
 import ./season { Season }
 import ./tracing { Tracing }
 
@@ -10,6 +12,8 @@ pub type App {
   pub readonly is_paused: Bool = false,
   pub readonly tracing: Tracing? = none,
   pub readonly aim: Aim = Aim {},
+  // In the evening, 0 is to stay, and the rest count through the season's destinations.
+  pub readonly choice: Size = 0,
 }
 
 pub fn App.new(level: Level, seed: u64) -> App { App { season: Season.new(level, seed) } }
@@ -49,3 +53,21 @@ pub fn App.move_aim(edit self, degrees: Int, meters: Int) { @aim = @aim.moved(de
 pub fn App.place_marker(edit self) { _ = @season.mark(@aim.place(@season.hives())) }
 
 pub fn App.take_back_marker(edit self) { _ = @season.take_back_marker() }
+
+pub fn App.end_day(edit self) { @season.end_day() }
+
+pub fn App.move_choice(edit self, step: Int) {
+  @choice = (@choice + step).floor_mod(@season.destinations().size + 1)
+}
+
+fn App.chosen_marker(self) -> Marker? {
+  if @choice == 0 { none } else { @season.destinations()[@choice - 1] }
+}
+
+pub fn App.chosen_place(self) -> Point { @chosen_marker()?.place else @season.hives() }
+
+pub fn App.start_next_day(edit self) {
+  // allow(slow-guard): it looks through a few markers, once a day.
+  @season.start_next_day(@chosen_marker())
+  (@tracing, @is_paused, @aim, @choice) = (none, false, Aim {}, 0)
+}

@@ -4,7 +4,7 @@ import ./aim { Aim }
 import ./comb_view { dial_span }
 import ./daylight { sun_at }
 import ./flowers { Patch }
-import ./geometry { Point }
+import ./geometry { Point, origin }
 import ./palette { caption, faint, sunlit }
 import ./season { Season }
 import ./sketch { Ink, Sketch, Spot }
@@ -45,6 +45,57 @@ pub fn draw_by_day(edit sketch: Sketch, season: Season, aim: Aim) {
   sketch.write(sketch.columns - left.char_count() - 1, 0, left, caption)
 }
 
+// Points to where the hives would go.
+pub fn draw_at_dusk(edit sketch: Sketch, season: Season, chosen: Point) {
+  places = season.destinations().map(marker => marker.place)
+  map = Projection(sketch, season.hives(), span_for(places, season.hives()))
+  draw_compass(edit sketch, map)
+  draw_pointer(edit sketch, map, season, chosen)
+
+  ahead = map.center.toward(F64(season.spread), sketch.radius() - 1.0)
+  sketch.line(map.center, ahead, Ink { color: palette.cream, layer: 3 }, spacing: 3.0)
+  sketch.write(1, sketch.rows - 1, "··· toward new flowers", caption)
+
+  draw_markers(edit sketch, map, season)
+  sketch.label(map.center, "⌂", sunlit)
+}
+
+// The whole country at last, with the wagon's route and the patches that were missed.
+pub fn draw_revealed(edit sketch: Sketch, season: Season) {
+  places = season.colony.around.patches.map(patch => patch.place)
+    + season.harvests.map(harvest => harvest.place)
+  middle = Point {
+    east: places.sum(place => place.east) / places.size,
+    north: places.sum(place => place.north) / places.size,
+  }
+
+  map = Projection(sketch, middle, span_for(places, middle))
+  sketch.shade(_ => paper)
+  for patch in season.missed_patches() { draw_patch(edit sketch, map, patch, "○") }
+  for marker in season.markers.all {
+    if marker.outcome is :found(patch) { draw_patch(edit sketch, map, patch, "✿") }
+  }
+
+  draw_stakes(edit sketch, map, season)
+
+  var last_stop = map.spot(origin)
+  for index, harvest in season.harvests {
+    stop = map.spot(harvest.place)
+    sketch.line(last_stop, stop, sunbeam, spacing: 2.0)
+    sketch.label(stop, "{index + 1}", sunlit)
+    last_stop = stop
+  }
+
+  sketch.write(1, sketch.rows - 1, "✿ found  ○ missed  1-{season.day()} the hives", faint)
+}
+
+// A span that takes in all of these places, with a margin.
+fn span_for(places: [Point], middle: Point) -> Int {
+  var span = dial_span
+  for place in places { span = max(span, middle.distance_to(place) + 400) }
+  span
+}
+
 fn draw_compass(edit sketch: Sketch, map: Projection) {
   sketch.shade(_ => paper)
   for kilometers in [1, 2] {
@@ -70,11 +121,24 @@ fn draw_pointer(edit sketch: Sketch, map: Projection, season: Season, place: Poi
 
 fn draw_markers(edit sketch: Sketch, map: Projection, season: Season) {
   for marker in season.markers.all {
-    if marker.outcome is :found(patch) {
-      draw_patch(edit sketch, map, patch, has_faded: patch.bloom_on(season.day()) is none)
+    :found(patch) = marker.outcome else continue
+    spot = map.spot(patch.place)
+    if patch.bloom_on(season.day()) is none {
+      sketch.label(spot, "✿", faint)
+      continue
     }
+
+    // The name goes on the far side from the hives, which are often right beside it.
+    beyond = spot.toward(if spot.y < map.center.y { 0.0 } else { 180.0 }, 4.0)
+    sketch.label(beyond, patch.flower.name, Style { color: palette.color_of(patch.flower) })
+    draw_patch(edit sketch, map, patch, "✿")
   }
 
+  draw_stakes(edit sketch, map, season)
+}
+
+// The markers that aren't on a patch, as far as the player knows.
+fn draw_stakes(edit sketch: Sketch, map: Projection, season: Season) {
   for marker in season.markers.all {
     match marker.outcome {
       :unchecked => sketch.label(map.spot(marker.place), "▲", caption)
@@ -84,13 +148,13 @@ fn draw_markers(edit sketch: Sketch, map: Projection, season: Season) {
   }
 }
 
-fn draw_patch(edit sketch: Sketch, map: Projection, patch: Patch, has_faded: Bool) {
-  spot = map.spot(patch.place)
-  if has_faded { return sketch.label(spot, "✿", faint) }
+fn draw_patch(edit sketch: Sketch, map: Projection, patch: Patch, symbol: Str) {
+  (spot, color) = (map.spot(patch.place), palette.color_of(patch.flower))
+  for meters in [150.0, 270.0] {
+    sketch.ring(spot, meters * map.scale, Ink { color, layer: 2 }, spacing: 2.0)
+  }
 
-  style = Style { color: palette.color_of(patch.flower) }
-  sketch.label(spot.toward(180.0, 4.0), patch.flower.name, style)
-  sketch.label(spot, "✿", style)
+  sketch.label(spot, symbol, Style { color, bold: true })
 }
 
 pub fn kilometers(meters: Int) -> Text { "{(F64(meters) / 1000.0).to_fixed(2)} km" }

@@ -6,6 +6,7 @@ import ./comb_view
 import ./daylight { clock_text, sun_at, tick }
 import ./map_view
 import ./palette { bright, plain, quiet }
+import ./report
 import ./season { Season }
 import ./sketch { Sketch }
 
@@ -15,7 +16,7 @@ const min_rows = 24
 // This runs again after every key or timer, so change the state only inside a handler.
 pub fn show(edit app: App) {
   ui.column(width: :fill, height: :fill, style: plain, () => ui.with_size((columns, rows) => {
-    if columns >= min_columns and rows >= min_rows { return daytime(edit app) }
+    if columns >= min_columns and rows >= min_rows { return play(edit app) }
 
     // The day's timer isn't running here, so nothing is missed.
     ui.text(
@@ -28,8 +29,18 @@ pub fn show(edit app: App) {
 
 fn is_typed(char: Char) -> Bool { ui.is_pressed(:char(char)) }
 
-fn daytime(edit app: App) {
+fn play(edit app: App) {
   header(app.season)
+  match app.season.phase {
+    :daytime => daytime(edit app)
+    :evening => evening(edit app)
+    :over => season_end(edit app)
+  }
+
+  if is_typed('q') { ui.quit() }
+}
+
+fn daytime(edit app: App) {
   ui.row(height: :fill, () => {
     comb_half(app)
     map_half(app)
@@ -42,6 +53,7 @@ fn daytime(edit app: App) {
     ("←→↑↓", "aim"),
     ("Space", "mark"),
     ("z", "wait"),
+    ("e", "end day"),
     ("q", "quit"),
   ])
 
@@ -49,7 +61,7 @@ fn daytime(edit app: App) {
   marking_keys(edit app)
   if is_typed('z') { app.wait_an_hour() }
   if is_typed('p') { app.toggle_pause() }
-  if is_typed('q') { ui.quit() }
+  if is_typed('e') { app.end_day() }
   if not app.is_paused and ui.every("tick", Duration.from_ms(tick)) { app.tick() }
 }
 
@@ -88,16 +100,19 @@ fn advice(app: App) -> Text {
     return "Paused. You can still aim and mark. Press p to go on."
   }
 
-  if app.season.markers_left() == 0 { return "Every marker is out. Press u to take one back." }
+  if app.season.markers_left() == 0 {
+    return "Every marker is out. Press e to end the day, or u to take one back."
+  }
+
   if app.tracing is not none {
     return "Straight up means toward the sun, and each second of waggling is a kilometer."
   }
 
   if app.season.colony.foragers.any(activity => activity is :dancing(_)) {
-    return "Press a dancer's number to follow her. Its color is the pollen that she carries."
+    return "Press a dancer's number to follow her. Its color shows her pollen."
   }
 
-  "Nobody is dancing. Wait for a forager to come home."
+  "Nobody is dancing. The foragers are out, or no flowers are open in range."
 }
 
 fn map_half(app: App) {
@@ -125,6 +140,35 @@ fn comb_half(app: App) {
   })
 }
 
+fn evening(edit app: App) {
+  ui.row(height: :fill, () => {
+    report_half(app.season, () => report.choices(app.season, app.choice))
+    pane((edit sketch) => map_view.draw_at_dusk(edit sketch, app.season, app.chosen_place()))
+  })
+
+  key_line([("↑↓", "choose"), ("Enter", "start the next day"), ("q", "quit")])
+
+  if ui.is_pressed(:up) { app.move_choice(-1) }
+  if ui.is_pressed(:down) { app.move_choice(1) }
+  if ui.is_pressed(:enter) { app.start_next_day() }
+}
+
+fn season_end(edit app: App) {
+  ui.row(height: :fill, () => {
+    report_half(app.season, () => report.verdict(app.season))
+    pane((edit sketch) => map_view.draw_revealed(edit sketch, app.season))
+  })
+
+  key_line([("q", "quit")])
+}
+
+fn report_half(season: Season, rest: fn()) {
+  ui.column(width: :fixed(43), gap: 1, padding: (1, 1), () => {
+    ui.column(() => report.days_results(season))
+    ui.column(() => rest())
+  })
+}
+
 fn pane(draw: fn(edit Sketch)) {
   ui.canvas((edit frame) => {
     var sketch = Sketch.new(frame.columns, frame.rows, palette.night)
@@ -138,8 +182,11 @@ fn header(season: Season) {
   ui.row(gap: 3, padding: (1, 0), () => {
     ui.label(level.title, style: bright)
     ui.label("day {season.day()} of {level.days}", style: plain)
-    ui.label(clock_text(now), style: plain)
-    ui.label("☼ sun {sun_at(now)}°", style: bright)
+    if season.phase is :daytime {
+      ui.label(clock_text(now), style: plain)
+      ui.label("☼ sun {sun_at(now)}°", style: bright)
+    }
+
     ui.spacer()
     ui.label("honey {season.honey()} of {level.goal} jars", style: plain)
   })

@@ -1,8 +1,11 @@
 // A Session runs the view with no terminal.
-import ./geometry { Point }
+import ./flowers { Patch }
+import ./geometry { Point, turn_between }
 import ./levels { Level }
 
 const up = "\x1b[A"
+const down = "\x1b[B"
+const right = "\x1b[C"
 const left = "\x1b[D"
 
 type Game { app: App, session: ui.Session }
@@ -32,6 +35,17 @@ fn Game.watch(edit self, time: Duration) -> Text {
 
   @screen()
 }
+
+// Steers the aim as near to a place as the arrows go, and marks it.
+fn Game.mark(edit self, place: Point) {
+  hives = @app.season.hives()
+  turns = turn_between(@app.aim.bearing, hives.bearing_to(place)) / 3
+  steps = (hives.distance_to(place) - @app.aim.distance) / 50
+  _ = @press((if turns > 0 { right } else { left }).repeat(turns.abs()))
+  _ = @press((if steps > 0 { up } else { down }).repeat(steps.abs()) + " ")
+}
+
+fn Game.patches(self) -> List<Patch> { @app.season.colony.around.patches }
 
 // The drawing that begins at this column: 0 for the comb, or 40 for the map.
 fn half(screen: Str, column: Size) -> Text {
@@ -113,4 +127,36 @@ test "the map gives nothing away while the bees dance" (level: Level, seed: u64)
   for keys in ["", "z", "1 z", "dd 2zz"] {
     expect half(game.press(keys), 40) == half(other.press(keys), 40)
   }
+}
+
+test "dusk shows what the markers found, and the hives move to the one that's chosen" {
+  var game = Game()
+  patch = game.patches()[2]
+  for _ in 0..2 { game.mark(patch.place) }
+  screen = game.press("z1e")
+  expect screen.contains("{patch.flower.name}, just opening") and screen.contains("found already")
+  for other in game.patches() {
+    expect screen.contains(other.flower.name) == (other == patch)
+  }
+
+  expect not screen.contains("○")
+
+  expect game.press(down).contains("▸ {patch.flower.name}")
+  expect game.press("\r").contains("day 2 of 2   06:00") and game.app.tracing is none
+  expect game.app.season.hives() == game.app.season.markers.all[0].place
+}
+
+test "the season ends with a verdict, and the patches that were missed" {
+  var game = Game()
+  screen = game.press("e\re")
+  expect screen.contains("A lean season") and screen.contains("0 of 6 patches found")
+  expect screen.count("○") == 7  // One is in the legend.
+}
+
+test "a season can be won from the keyboard" {
+  var game = Game()
+  for patch in game.patches()[1..4] { game.mark(patch.place) }
+  _ = game.press("e{down}{down}\r")
+  for patch in game.patches()[4..] { game.mark(patch.place) }
+  expect game.press("e").contains("A good season!")
 }

@@ -1,0 +1,86 @@
+// The beekeeper's words at dusk, and at the end of the season.
+import extra/term_ui as ui
+import extra/tui { Style }
+import ./geometry { Point, compass_name }
+import ./map_view { kilometers }
+import ./markers { Marker, finders_reward }
+import ./palette { bright, plain, quiet }
+import ./season { Season }
+
+pub fn days_results(season: Season) {
+  ui.label("Dusk on day {season.day()}", style: bright)
+  for marker in season.todays_markers() { marker_result(marker) }
+  if season.todays_markers().is_empty() { ui.label("You placed no markers.", style: quiet) }
+
+  harvest = season.harvests.last() else panic("a day has ended")
+  entry("⌂ the hives gathered", "+{harvest.jars}", plain)
+}
+
+fn marker_result(marker: Marker) {
+  match marker.outcome {
+    :found(patch) => {
+      bloom = patch.bloom_on(marker.day) else panic("a find is in bloom")
+      entry(
+        "✿ {patch.flower.name}, {bloom.title}, {marker.place.distance_to(patch.place)} m off",
+        "+{finders_reward}",
+        Style { ..plain, color: palette.color_of(patch.flower) },
+      )
+    }
+    :already_found(patch) => entry("✿ {patch.flower.name}, found already", "0", quiet)
+    :near_miss => entry("× nothing, but flowers are close", "0", quiet)
+    :bare => entry("× nothing but grass", "0", quiet)
+    :unchecked => panic("markers are checked at dusk")
+  }
+}
+
+// The first choice is to stay, and the rest are the season's destinations.
+pub fn choices(season: Season, chosen: Size) {
+  ui.text(
+    "New flowers are opening toward the {compass_name(season.spread)}. Where should the hives go? "
+      + "Your finds would give tomorrow:",
+    style: plain,
+  )
+
+  choice(season, "stay here", season.hives(), chosen == 0)
+  for index, marker in season.destinations() {
+    choice(season, destination_name(season.hives(), marker), marker.place, chosen == index + 1)
+  }
+}
+
+fn destination_name(hives: Point, marker: Marker) -> Text {
+  what = match marker.outcome {
+    :found(patch) | :already_found(patch) => patch.flower.name
+    :near_miss | :bare | :unchecked => "grass"
+  }
+
+  way = compass_name(hives.bearing_to(marker.place))
+  "{what}, {kilometers(hives.distance_to(marker.place))} {way}"
+}
+
+fn choice(season: Season, name: Str, place: Point, is_chosen: Bool) {
+  jars = season.forecast(place).with_noun("jar", "jars")
+  if is_chosen {
+    entry("▸ {name}", jars, Style { ..plain, color: palette.sky, bold: true })
+  } else {
+    entry("  {name}", jars, quiet)
+  }
+}
+
+pub fn verdict(season: Season) {
+  (level, missed) = (season.level(), season.missed_patches().size)
+  found = season.markers.reward() / finders_reward
+  ui.label(if season.has_met_goal() { "A good season!" } else { "A lean season" }, style: bright)
+  entry("{found} of {found + missed} patches found", "{season.markers.reward()}", plain)
+  for index, harvest in season.harvests {
+    entry("gathered on day {index + 1}", "{harvest.jars}", plain)
+  }
+
+  entry("jars, for a goal of {level.goal}", "{season.honey()}", bright)
+}
+
+fn entry(what: Str, amount: Str, style: Style) {
+  ui.row(gap: 1, () => {
+    ui.label(what, style: style, width: :fill)
+    ui.label(amount, style: style)
+  })
+}

@@ -1,6 +1,7 @@
 // Where on the map the next marker would go, as seen from the hives.
 import ./country { flight_range }
-import ./geometry { Angle, Meters, Point, turn }
+import ./daylight { Millis, sun_at }
+import ./geometry { Angle, Meters, Point, turn, turn_between }
 
 const min_distance = 200
 
@@ -16,5 +17,9 @@ pub fn Aim.moved(self, degrees: Int, meters: Int) -> Aim {
 
 pub fn Aim.place(self, hives: Point) -> Point { hives.toward(@bearing, @distance) }
 
+// The angle that a bee would dance for this place now. Clockwise is positive.
+pub fn Aim.angle_from_sun(self, now: Millis) -> Int { turn_between(sun_at(now), @bearing) }
+
+expect Aim { bearing: 120 }.angle_from_sun(0) == 30
 expect Aim {}.moved(-3, 5000) == Aim { bearing: 357, distance: 2000 }
 expect Aim {}.moved(360, -5000) == Aim { bearing: 0, distance: 200 }

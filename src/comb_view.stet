@@ -1,8 +1,9 @@
 // The left half of the screen, which shows the comb.
 import extra/tui { Style }
+import ./aim { Aim }
 import ./colony { Colony, forager_count }
 import ./comb_art
-import ./daylight { Millis, sun_at }
+import ./daylight { Millis, clock_text, sun_at }
 import ./flowers { Flower }
 import ./palette { caption, faint, sunlit }
 import ./sketch { Ink, Sketch, Spot }
@@ -69,6 +70,14 @@ pub fn draw_close_up(edit sketch: Sketch, tracing: Tracing, now: Millis) {
   draw_notes(edit sketch, tracing, now)
 }
 
+// Draws the run that a bee would make now for the place that's aimed at.
+pub fn draw_needle(edit sketch: Sketch, aim: Aim, now: Millis) {
+  length = sketch.radius() * F64(aim.distance) / F64(dial_span)
+  tip = sketch.center().toward(F64(aim.angle_from_sun(now)), length)
+  sketch.line(sketch.center(), tip, Ink { color: palette.sky, layer: 3 }, spacing: 2.0)
+  sketch.label(tip, "+", Style { color: palette.sky, bold: true })
+}
+
 fn draw_dial(edit sketch: Sketch, speed: F64) {
   (center, radius) = (sketch.center(), sketch.radius())
   for seconds in [1, 2] {
@@ -113,8 +122,13 @@ fn draw_notes(edit sketch: Sketch, tracing: Tracing, now: Millis) {
   // The chalk means what it meant when it was drawn, wherever the sun has gone since.
   seen = tracing.runs_seen(now)
   if seen.first() is some(first) and seen.last() is some(last) {
-    sketch.write(0, bottom - 1, "sun was", sunlit)
-    sketch.write(0, bottom, "{sun_at(first.start)}-{sun_at(last.start)}°", sunlit)
+    if dance.level.shows_sun(first.start) and dance.level.shows_sun(last.start) {
+      sketch.write(0, bottom - 1, "sun was", sunlit)
+      sketch.write(0, bottom, "{sun_at(first.start)}-{sun_at(last.start)}°", sunlit)
+    } else {
+      sketch.write(0, bottom - 1, "seen at", caption)
+      sketch.write(0, bottom, clock_text((first.start + last.start) / 2), caption)
+    }
   }
 }
 

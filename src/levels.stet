@@ -1,4 +1,5 @@
 // The four levels, each of which is one season.
+import ./daylight { Millis, hour }
 import ./flowers { Day, Flower }
 import ./geometry { Meters }
 
@@ -12,6 +13,25 @@ pub table Level | title: Str | days: Day | degrees: Int | percent: Int | reach: 
   orchard | "Orchard Hills" | 3 | 14 | 12 | 300 | 4 | 3 | 100
   valley  | "Twin Valley"   | 3 | 20 | 16 | 275 | 4 | 3 | 110
   moor    | "Cloudy Moor"   | 4 | 26 | 20 | 250 | 4 | 3 | 150
+}
+
+// How much the game helps the player to allow for the sun. Each is less help than the one before.
+// - `needle`: the aim is also drawn on the comb, as the run that a bee would make for it.
+// - `readout`: the map gives the aim's angle from the sun.
+// - `clear_sky`: the map shows the sun.
+// - `clouds`: the sun is often hidden, and has to be worked out from the clock.
+pub type Help = needle | readout | clear_sky | clouds
+
+pub table help_on(level: Level) -> Help {
+  :meadow  => :needle
+  :orchard => :readout
+  :valley  => :clear_sky
+  :moor    => :clouds
+}
+
+// Under clouds, the sun shows for one hour in three. The bees always know where it is.
+pub fn Level.shows_sun(self, time: Millis) -> Bool {
+  help_on(self) is not :clouds or time % (3 * hour) < hour
 }
 
 // With fewer kinds, several patches of one kind bloom at once.

@@ -33,9 +33,11 @@ pub fn draw_by_day(edit sketch: Sketch, season: Season, aim: Aim) {
   map = Projection(sketch, season.hives(), dial_span)
   draw_compass(edit sketch, map)
 
-  sun = map.center.toward(F64(sun_at(season.colony.now)), sketch.radius() - 1.0)
-  sketch.line(map.center, sun, sunbeam, spacing: 3.0)
-  sketch.label(sun, " ☼ ", sunlit)
+  if season.level().shows_sun(season.colony.now) {
+    sun = map.center.toward(F64(sun_at(season.colony.now)), sketch.radius() - 1.0)
+    sketch.line(map.center, sun, sunbeam, spacing: 3.0)
+    sketch.label(sun, " ☼ ", sunlit)
+  }
 
   draw_pointer(edit sketch, map, season, aim.place(season.hives()))
   draw_markers(edit sketch, map, season)

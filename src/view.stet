@@ -4,6 +4,7 @@ import extra/tui { Key, Run, Style }
 import ./app { App }
 import ./comb_view
 import ./daylight { clock_text, sun_at, tick }
+import ./levels { Help, help_on }
 import ./map_view
 import ./palette { bright, plain, quiet }
 import ./report
@@ -104,9 +105,7 @@ fn advice(app: App) -> Text {
     return "Every marker is out. Press e to end the day, or u to take one back."
   }
 
-  if app.tracing is not none {
-    return "Straight up means toward the sun, and each second of waggling is a kilometer."
-  }
+  if app.tracing is not none { return reading_advice(help_on(app.season.level())) }
 
   if app.season.colony.foragers.any(activity => activity is :dancing(_)) {
     return "Press a dancer's number to follow her. Its color shows her pollen."
@@ -115,10 +114,21 @@ fn advice(app: App) -> Text {
   "Nobody is dancing. The foragers are out, or no flowers are open in range."
 }
 
+table reading_advice(help: Help) -> Str {
+  :needle    => "Steer the blue + into the middle of her runs, and mark. a d w s move it fast."
+  :readout   => "Up is toward the sun. Aim as far from the sun as she runs from upright."
+  :clear_sky => "Add her angle to where the sun was. Each second of waggling is a kilometer."
+  :clouds    => "The sun is at 90° at 06:00 and 180° at noon, and turns 15° an hour."
+}
+
 fn map_half(app: App) {
   ui.column(width: :fill, () => {
     pane((edit sketch) => map_view.draw_by_day(edit sketch, app.season, app.aim))
-    reading = "aim {app.aim.bearing}°, {map_view.kilometers(app.aim.distance)}"
+    var reading = "aim {app.aim.bearing}°, {map_view.kilometers(app.aim.distance)}"
+    if help_on(app.season.level()) is :needle | :readout {
+      reading += ", {comb_view.signed(app.aim.angle_from_sun(app.season.colony.now))}° from the sun"
+    }
+
     ui.label(reading, style: Style { ..plain, color: palette.sky }, align: :center)
   })
 }
@@ -127,7 +137,11 @@ fn comb_half(app: App) {
   (colony, level) = (app.season.colony, app.season.level())
   ui.column(width: :fill, () => {
     if app.tracing is some(tracing) {
-      pane((edit sketch) => comb_view.draw_close_up(edit sketch, tracing, colony.now))
+      pane((edit sketch) => {
+        comb_view.draw_close_up(edit sketch, tracing, colony.now)
+        if help_on(level) is :needle { comb_view.draw_needle(edit sketch, app.aim, colony.now) }
+      })
+
       ui.label(comb_view.timings(tracing, colony.now), style: plain, align: :center)
     } else {
       pane((edit sketch) => comb_view.draw_floor(edit sketch, colony))
@@ -184,7 +198,11 @@ fn header(season: Season) {
     ui.label("day {season.day()} of {level.days}", style: plain)
     if season.phase is :daytime {
       ui.label(clock_text(now), style: plain)
-      ui.label("☼ sun {sun_at(now)}°", style: bright)
+      if level.shows_sun(now) {
+        ui.label("☼ sun {sun_at(now)}°", style: bright)
+      } else {
+        ui.label("sun hidden", style: quiet)
+      }
     }
 
     ui.spacer()

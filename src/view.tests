@@ -160,3 +160,39 @@ test "a season can be won from the keyboard" {
   for patch in game.patches()[4..] { game.mark(patch.place) }
   expect game.press("e").contains("A good season!")
 }
+
+test "the needle for one place turns as the sun moves" {
+  var game = Game()
+  expect game.press("zdddddddw1").contains("aim 105°, 1.25 km, 0° from the sun")
+  expect needle_column(game.screen()) == 20
+  expect game.press("zzzzzz").contains("aim 105°, 1.25 km, -90° from the sun")
+  expect needle_column(game.screen()) == 10
+}
+
+// Looks for a + that isn't the sign of one of the dial's numbers.
+fn needle_column(screen: Str) -> Int? {
+  for line in half(screen, 0).lines() {
+    chars = line.char_list()
+    for column in 0..39 {
+      if chars[column] == '+' and not chars[column + 1].is_digit() { return column }
+    }
+  }
+
+  none
+}
+
+test "later levels give less help" {
+  var orchard = Game(:orchard), valley = Game(:valley)
+  expect orchard.press("z\t").contains("from the sun") and needle_column(orchard.screen()) is none
+  expect not valley.press("z\t").contains("° from the sun")
+}
+
+test "clouds hide the sun from the header, the map and the chalk" {
+  var game = Game(:moor)
+  expect half(game.screen(), 40).contains("☼")
+  _ = game.press("z\t")
+  screen = game.watch(6s)
+  expect screen.contains("sun hidden") and not half(screen, 40).contains("☼")
+  expect screen.contains("seen at") and not screen.contains("sun was")
+  expect game.press("zz").contains("☼ sun 138°")
+}

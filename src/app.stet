@@ -7,8 +7,18 @@ import ./markers { Marker }
 import ./season { Season }
 import ./tracing { Tracing }
 
+// The clock stops while one of these is open.
+pub type Popup = help | ending_day | giving_up
+
 pub type App {
+  // Behind the menu, this is just for show.
   pub readonly season: Season,
+  pub readonly is_in_menu: Bool = true,
+  pub readonly chosen_level: Level = :meadow,
+  // This is the seed of the season that's being played, or else of the next.
+  pub readonly seed: u64,
+  pub readonly best_honey: Map<Level, Int> = Map(),
+  pub popup: Popup? = none,
   pub readonly is_paused: Bool = false,
   pub readonly tracing: Tracing? = none,
   pub readonly aim: Aim = Aim {},
@@ -16,10 +26,46 @@ pub type App {
   pub readonly choice: Size = 0,
 }
 
-pub fn App.new(level: Level, seed: u64) -> App { App { season: Season.new(level, seed) } }
+pub fn App.new(seed: u64) -> App { App { season: season_for_show(), seed } }
+
+fn season_for_show() -> Season {
+  var season = Season.new(:orchard, 0)
+  season.wait_an_hour()
+  season
+}
+
+pub fn App.move_level(edit self, step: Int) {
+  @chosen_level = Level.all[(Int(@chosen_level) + step).floor_mod(Level.all.size)]
+}
+
+pub fn App.start_season(edit self) {
+  (@season, @is_in_menu) = (Season.new(@chosen_level, @seed), false)
+  @reset_tools()
+}
+
+// A season counts only if it was finished, and a win suggests the next level.
+pub fn App.leave_season(edit self) {
+  if @season.phase is :over {
+    edit best = @best_honey.get_or_insert(@season.level(), 0)
+    best = max(best, @season.honey())
+    if @season.has_met_goal() and @chosen_level != Level.all.last() { @move_level(1) }
+  }
+
+  (@season, @is_in_menu, @seed) = (season_for_show(), true, @seed +% 1)
+  @reset_tools()
+}
+
+fn App.reset_tools(edit self) {
+  (@popup, @is_paused, @tracing, @aim, @choice) = (none, false, none, Aim {}, 0)
+}
+
+pub fn App.is_clock_running(self) -> Bool {
+  @season.phase is :daytime and not @is_paused and @popup is none
+}
 
 pub fn App.tick(edit self) {
-  if not @is_paused { @season.advance() }
+  @season.advance()
+  if @is_in_menu and @season.phase is not :daytime { @season = season_for_show() }
 }
 
 pub fn App.toggle_pause(edit self) { @is_paused = not @is_paused }
@@ -54,7 +100,10 @@ pub fn App.place_marker(edit self) { _ = @season.mark(@aim.place(@season.hives()
 
 pub fn App.take_back_marker(edit self) { _ = @season.take_back_marker() }
 
-pub fn App.end_day(edit self) { @season.end_day() }
+pub fn App.end_day(edit self) {
+  @popup = none
+  @season.end_day()
+}
 
 pub fn App.move_choice(edit self, step: Int) {
   @choice = (@choice + step).floor_mod(@season.destinations().size + 1)
@@ -69,5 +118,5 @@ pub fn App.chosen_place(self) -> Point { @chosen_marker()?.place else @season.hi
 pub fn App.start_next_day(edit self) {
   // allow(slow-guard): it looks through a few markers, once a day.
   @season.start_next_day(@chosen_marker())
-  (@tracing, @is_paused, @aim, @choice) = (none, false, Aim {}, 0)
+  @reset_tools()
 }

@@ -1,9 +1,10 @@
 // How the screen is laid out, and what each key does.
 import extra/term_ui as ui
 import extra/tui { Key, Run, Style }
-import ./app { App }
+import ./app { App, Popup }
 import ./comb_view
 import ./daylight { clock_text, sun_at, tick }
+import ./guide
 import ./levels { Help, help_on }
 import ./map_view
 import ./palette { bright, plain, quiet }
@@ -31,14 +32,68 @@ pub fn show(edit app: App) {
 fn is_typed(char: Char) -> Bool { ui.is_pressed(:char(char)) }
 
 fn play(edit app: App) {
-  header(app.season)
-  match app.season.phase {
-    :daytime => daytime(edit app)
-    :evening => evening(edit app)
-    :over => season_end(edit app)
+  if app.is_in_menu {
+    menu(edit app)
+  } else {
+    header(app.season)
+    match app.season.phase {
+      :daytime => daytime(edit app)
+      :evening => evening(edit app)
+      :over => season_end(edit app)
+    }
   }
 
+  if is_typed('?') { app.popup = :help }
+  if app.popup is some(open) { popup(edit app, open) }
+  if app.is_clock_running() and ui.every("tick", Duration.from_ms(tick)) { app.tick() }
+}
+
+fn menu(edit app: App) {
+  ui.row(height: :fill, () => {
+    pane((edit sketch) => comb_view.draw_floor(edit sketch, app.season.colony))
+    ui.column(
+      width: :fixed(40),
+      gap: 1,
+      padding: (2, 1),
+      () => guide.menu(app.chosen_level, app.best_honey),
+    )
+  })
+
+  key_line([("↑↓", "choose"), ("Enter", "play"), ("?", "how to read a dance"), ("q", "quit")])
+
+  if ui.is_pressed(:up) { app.move_level(-1) }
+  if ui.is_pressed(:down) { app.move_level(1) }
+  if ui.is_pressed(:enter) { app.start_season() }
   if is_typed('q') { ui.quit() }
+}
+
+fn popup(edit app: App, open: Popup) {
+  match open {
+    :help => dialog("How to read a dance", 78, () => {
+      guide.help()
+      key_line([("Esc", "close")])
+      if ui.is_pressed(:escape) or is_typed('?') or is_typed('q') { app.popup = none }
+    })
+    :ending_day => if confirms(edit app, "End the day with markers to spare?") { app.end_day() }
+    :giving_up => if confirms(edit app, "Give up this season?") { app.leave_season() }
+  }
+}
+
+fn confirms(edit app: App, question: Str) -> Bool {
+  var is_confirmed = false
+  dialog(question, 44, () => {
+    key_line([("y", "yes"), ("n", "no")])
+    is_confirmed = is_typed('y')
+    if is_typed('n') or ui.is_pressed(:escape) { app.popup = none }
+  })
+
+  is_confirmed
+}
+
+fn dialog(title: Str, width: Size, children: fn()) {
+  ui.dialog(title, title, width: :fixed(width), () => {
+    ui.column(gap: 1, padding: (1, 1), style: plain, () => children())
+  })
 }
 
 fn daytime(edit app: App) {
@@ -54,16 +109,19 @@ fn daytime(edit app: App) {
     ("←→↑↓", "aim"),
     ("Space", "mark"),
     ("z", "wait"),
-    ("e", "end day"),
-    ("q", "quit"),
+    ("e", "dusk"),
+    ("?", "help"),
+    ("q", "leave"),
   ])
 
   watching_keys(edit app)
   marking_keys(edit app)
   if is_typed('z') { app.wait_an_hour() }
   if is_typed('p') { app.toggle_pause() }
-  if is_typed('e') { app.end_day() }
-  if not app.is_paused and ui.every("tick", Duration.from_ms(tick)) { app.tick() }
+  if is_typed('q') { app.popup = :giving_up }
+  if is_typed('e') {
+    if app.season.markers_left() == 0 { app.end_day() } else { app.popup = :ending_day }
+  }
 }
 
 fn watching_keys(edit app: App) {
@@ -105,7 +163,13 @@ fn advice(app: App) -> Text {
     return "Every marker is out. Press e to end the day, or u to take one back."
   }
 
-  if app.tracing is not none { return reading_advice(help_on(app.season.level())) }
+  if app.tracing is some(tracing) {
+    if tracing.is_dancing(app.season.colony.now) {
+      return reading_advice(help_on(app.season.level()))
+    }
+
+    return "Her chalk holds for where the sun was, so mark it soon. Tab finds a dancer."
+  }
 
   if app.season.colony.foragers.any(activity => activity is :dancing(_)) {
     return "Press a dancer's number to follow her. Its color shows her pollen."
@@ -160,20 +224,27 @@ fn evening(edit app: App) {
     pane((edit sketch) => map_view.draw_at_dusk(edit sketch, app.season, app.chosen_place()))
   })
 
-  key_line([("↑↓", "choose"), ("Enter", "start the next day"), ("q", "quit")])
+  key_line([("↑↓", "choose"), ("Enter", "start the next day"), ("?", "help"), ("q", "leave")])
 
   if ui.is_pressed(:up) { app.move_choice(-1) }
   if ui.is_pressed(:down) { app.move_choice(1) }
   if ui.is_pressed(:enter) { app.start_next_day() }
+  if is_typed('q') { app.popup = :giving_up }
 }
 
 fn season_end(edit app: App) {
   ui.row(height: :fill, () => {
-    report_half(app.season, () => report.verdict(app.season))
+    report_half(app.season, () => {
+      report.verdict(app.season)
+      ui.label("Replay it with --seed {app.seed}", style: quiet)
+    })
+
     pane((edit sketch) => map_view.draw_revealed(edit sketch, app.season))
   })
 
-  key_line([("q", "quit")])
+  key_line([("Enter", "back to the menu")])
+
+  if ui.is_pressed(:enter) or is_typed('q') { app.leave_season() }
 }
 
 fn report_half(season: Season, rest: fn()) {

@@ -11,8 +11,8 @@ const left = "\x1b[D"
 type Game { app: App, session: ui.Session }
 
 fn Game.new(level: Level = :meadow, seed: u64 = 1) -> Game {
-  var game = Game { app: App.new(level, seed), session: ui.Session.new((80, 24)) }
-  _ = game.screen()
+  var game = Game { app: App.new(seed), session: ui.Session.new((80, 24)) }
+  _ = game.press(down.repeat(Int(level)) + "\r")
   game
 }
 
@@ -133,7 +133,7 @@ test "dusk shows what the markers found, and the hives move to the one that's ch
   var game = Game()
   patch = game.patches()[2]
   for _ in 0..2 { game.mark(patch.place) }
-  screen = game.press("z1e")
+  screen = game.press("z1ey")
   expect screen.contains("{patch.flower.name}, just opening") and screen.contains("found already")
   for other in game.patches() {
     expect screen.contains(other.flower.name) == (other == patch)
@@ -148,7 +148,7 @@ test "dusk shows what the markers found, and the hives move to the one that's ch
 
 test "the season ends with a verdict, and the patches that were missed" {
   var game = Game()
-  screen = game.press("e\re")
+  screen = game.press("ey\rey")
   expect screen.contains("A lean season") and screen.contains("0 of 6 patches found")
   expect screen.count("○") == 7  // One is in the legend.
 }
@@ -158,7 +158,10 @@ test "a season can be won from the keyboard" {
   for patch in game.patches()[1..4] { game.mark(patch.place) }
   _ = game.press("e{down}{down}\r")
   for patch in game.patches()[4..] { game.mark(patch.place) }
-  expect game.press("e").contains("A good season!")
+  expect game.press("ey").contains("A good season!")
+  expect game.press("\r").contains("▸ Orchard Hills")
+  expect game.app.best_honey.get(:meadow) is some(jars)
+    and game.screen().contains("best {jars} of 50")
 }
 
 test "the needle for one place turns as the sun moves" {
@@ -195,4 +198,29 @@ test "clouds hide the sun from the header, the map and the chalk" {
   expect screen.contains("sun hidden") and not half(screen, 40).contains("☼")
   expect screen.contains("seen at") and not screen.contains("sun was")
   expect game.press("zz").contains("☼ sun 138°")
+}
+
+test "the clock stops for help and for questions" {
+  for (key, title) in [("?", "How to read"), ("e", "End the day"), ("q", "Give up")] {
+    var game = Game()
+    expect game.press(key).contains(title)
+    _ = game.watch(1s)
+    expect not game.press("\x1b").contains(title) and game.app.season.colony.now == 0
+  }
+}
+
+test "giving up returns to the menu with no score, and the next country is new" {
+  var game = Game()
+  patches = game.patches()
+  expect game.press("qy").contains("▸ Clover Meadow") and game.app.best_honey.is_empty()
+  _ = game.press("\r")
+  expect game.patches() != patches
+  _ = game.press("qyq")
+  expect game.session.has_quit()
+}
+
+test "the bees behind the menu never stop" {
+  var app = App.new(1)
+  for _ in 0..2 * daylight.dusk / tick { app.tick() }
+  expect app.is_in_menu and app.is_clock_running()
 }

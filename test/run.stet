@@ -28,10 +28,14 @@ fn main() {
   :started(child) = exec.start(program, options) else panic("it didn't start")
   terminal = Exec.stream(child, :input) else panic("it has no terminal")
   var screen = tui.Pane.new(80, 24, 0)
+  wait_for(terminal, edit screen, "READING THE BEES' DANCES")
+  terminal.add("\r".bytes)
   wait_for(terminal, edit screen, "06:01")
   terminal.add("z".bytes)
   wait_for(terminal, edit screen, "07:")
-  terminal.add("q".bytes)
+  terminal.add(" ey".bytes)
+  wait_for(terminal, edit screen, "Dusk on day 1")
+  terminal.add("qyq".bytes)
 
   // Read to the end, since it can't end while the terminal's buffer is full.
   while tasks.limit_waits(10s, () => terminal.next()) is not none {}

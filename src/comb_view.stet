@@ -55,7 +55,8 @@ pub fn draw_close_up(edit sketch: Sketch, tracing: Tracing, now: Millis) {
   sketch.darken(center, radius)
   draw_dial(edit sketch, speed)
 
-  pollen = Ink { color: palette.color_of(tracing.dance.visit.patch.flower), layer: 5 }
+  // The ends of the runs are what the player averages, so not even the dancer covers them.
+  pollen = Ink { color: palette.color_of(tracing.dance.visit.patch.flower), layer: 7 }
   for run in tracing.runs_seen(now) {
     tip = center.toward(F64(run.angle), speed * F64(run.duration))
     sketch.line(center, tip, chalk)

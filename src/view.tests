@@ -1,6 +1,8 @@
 // A Session runs the view with no terminal.
+import extra/tui
 import ./flowers { Patch }
-import ./geometry { Point, turn_between }
+import ./geometry { Point, nearest, origin, turn, turn_between }
+import ./sketch { Spot }
 import ./levels { Level }
 
 const up = "\x1b[A"
@@ -16,10 +18,12 @@ fn Game.new(level: Level = :meadow, seed: u64 = 1) -> Game {
   game
 }
 
-fn Game.screen(edit self) -> Text {
+fn Game.frame(edit self) -> tui.Frame {
   edit app = @app
-  @session.render((edit provider) => with ui.View = edit provider { show(edit app) }).text()
+  @session.render((edit provider) => with ui.View = edit provider { show(edit app) })
 }
+
+fn Game.screen(edit self) -> Text { @frame().text() }
 
 // Each of these returns the screen afterward.
 fn Game.press(edit self, keys: Str) -> Text {
@@ -223,4 +227,87 @@ test "the bees behind the menu never stop" {
   var app = App.new(1)
   for _ in 0..2 * daylight.dusk / tick { app.tick() }
   expect app.is_in_menu and app.is_clock_running()
+}
+
+// The middle of the cells on the comb that are dotted in this color, in dots from the top left.
+fn middle_of_dots(frame: tui.Frame, color: tui.Color) -> Spot {
+  var x = 0.0, y = 0.0, count = 0.0
+  for row, runs in frame.runs() {
+    var column = 0
+    for run in runs {
+      for char in run.text.chars {
+        if column < 40 and run.style.color == color and char is '⠁'..='⣿' {
+          (x, y, count) = (x + F64(column * 2) + 0.5, y + F64(row * 4) + 1.5, count + 1.0)
+        }
+
+        column += 1
+      }
+    }
+  }
+
+  Spot { x: x / count, y: y / count }
+}
+
+// Works out a place as a player would, from the chalk and the words beside it.
+fn read_from_screen(frame: tui.Frame, pollen: tui.Color) -> Point {
+  lines = frame.text().lines()
+  suns = lines[20].cut_text("°").0.split('-').filter_map(word => word.to_int())
+  seconds = lines[21].cut('s').0.words().filter_map(word => word.to_float())
+  dial_center = Spot { x: 40.4, y: 42.0 }
+  angle = nearest(dial_center.heading_to(middle_of_dots(frame, pollen)))
+  origin.toward(turn(suns.sum() / 2, angle), nearest(1000.0 * seconds.sum() / F64(seconds.size)))
+}
+
+test "a patch can be found from nothing but the screen, at any hour" {
+  var game = Game(:valley, each(1, 2, 3))
+  _ = game.press("z".repeat(each(0, 5, 10)))
+  colony = game.app.season.colony
+  bee = [0, 1, 2, 3, 4, 5].first_where(bee => colony.dance_of(bee) is none) else 0
+  while game.app.season.colony.dance_of(bee)?.runs.first()?.start != game.app.season.colony.now {
+    game.app.tick()
+  }
+
+  _ = game.press("{bee + 1}")
+  dance = game.app.tracing?.dance else panic("she has just begun")
+  while game.app.season.colony.now < dance.end { game.app.tick() }
+
+  game.mark(read_from_screen(game.frame(), palette.color_of(dance.visit.patch.flower)))
+  _ = game.press("ey")
+  expect game.app.season.markers.has_found(dance.visit.patch)
+}
+
+type Columns = Int where 0 <= it <= 130
+type Rows = Int where 0 <= it <= 40
+type Step = key(u8) | wait | end_day | resize(Columns, Rows)
+
+test "no keys or window sizes break the game" (level: Level, seed: u64, steps: List<Step>) {
+  var game = Game(level, seed)
+  for step in steps.first_items(40) {
+    match step {
+      :key(choice) => {
+        events = game.session.active_events()
+        if not events.is_empty() { game.session.send_event(events[choice % events.size]) }
+      }
+      :wait => game.session.advance(1s)
+      :end_day => game.session.send_keys("z\t ey{down}\r")
+      :resize(columns, rows) => game.session.resize((columns, rows))
+    }
+
+    _ = game.screen()
+    expect 0 <= game.app.season.markers_left() <= game.app.season.level().markers
+  }
+}
+
+test "nothing is cut short on the smallest screen" {
+  var game = Game(each(Level.all), each(1, 2, 3))
+  expect not game.press("?").contains("…") and not game.press("?").contains("…")
+  for day in 1..=game.app.season.level().days {
+    for keys in ["z", "\t", "p", "pz"] { expect not game.press(keys).contains("…") }
+
+    // Finding the opening patches, and then one more, makes for the longest evening.
+    for patch in game.patches().filter(patch => patch.first_day == day) { game.mark(patch.place) }
+    game.mark(game.patches()[0].place)
+    expect not game.press("ey").contains("…")
+    expect not game.press("\r").contains("…")
+  }
 }

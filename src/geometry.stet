@@ -23,9 +23,15 @@ pub fn turn_between(from: Angle, to: Angle) -> Int {
 
 // Rounded down to a whole meter.
 pub fn Point.distance_to(self, other: Point) -> Meters {
+  claim result * result <= squared_distance(self, other) < (result + 1) * (result + 1)
+
   east = other.east - @east
   north = other.north - @north
   (east * east + north * north).isqrt()
+}
+
+spec fn squared_distance(a: Point, b: Point) -> Int {
+  (a.east - b.east) * (a.east - b.east) + (a.north - b.north) * (a.north - b.north)
 }
 
 // Rounded to the nearest degree.

@@ -17,8 +17,8 @@ pub fn Aim.moved(self, degrees: Int, meters: Int) -> Aim {
 
 pub fn Aim.place(self, hives: Point) -> Point { hives.toward(@bearing, @distance) }
 
-// The angle that a bee would dance for this place now. Clockwise is positive.
-pub fn Aim.angle_from_sun(self, now: Millis) -> Int { turn_between(sun_at(now), @bearing) }
+// The angle that a bee would dance for this place at that time. Clockwise is positive.
+pub fn Aim.angle_from_sun(self, time: Millis) -> Int { turn_between(sun_at(time), @bearing) }
 
 expect Aim { bearing: 120 }.angle_from_sun(0) == 30
 expect Aim {}.moved(-3, 5000) == Aim { bearing: 357, distance: 2000 }

@@ -95,6 +95,13 @@ pub fn App.stop_following(edit self) { @tracing = none }
 
 pub fn App.move_aim(edit self, degrees: Int, meters: Int) { @aim = @aim.moved(degrees, meters) }
 
+// Where the aim falls on the comb's dial. It goes by the sun that the chalk was drawn under, or a
+// player who matched the two would miss by as far as the sun had moved since.
+pub fn App.aim_on_dial(self) -> Int {
+  now = @season.colony.now
+  @aim.angle_from_sun(@tracing?.time(now) else now)
+}
+
 // The advice line already says when the markers have run out.
 pub fn App.place_marker(edit self) { _ = @season.mark(@aim.place(@season.hives())) }
 

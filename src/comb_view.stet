@@ -1,6 +1,5 @@
 // The left half of the screen, which shows the comb.
 import extra/tui { Style }
-import ./aim { Aim }
 import ./colony { Colony, forager_count }
 import ./comb_art
 import ./daylight { Millis, clock_text, sun_at }
@@ -71,10 +70,10 @@ pub fn draw_close_up(edit sketch: Sketch, tracing: Tracing, now: Millis) {
   draw_notes(edit sketch, tracing, now)
 }
 
-// Draws the run that a bee would make now for the place that's aimed at.
-pub fn draw_needle(edit sketch: Sketch, aim: Aim, now: Millis) {
-  length = sketch.radius() * F64(aim.distance) / F64(dial_span)
-  tip = sketch.center().toward(F64(aim.angle_from_sun(now)), length)
+// Draws the run that a bee would make for the place that's aimed at.
+pub fn draw_needle(edit sketch: Sketch, degrees: Int, meters: Int) {
+  length = sketch.radius() * F64(meters) / F64(dial_span)
+  tip = sketch.center().toward(F64(degrees), length)
   sketch.line(sketch.center(), tip, Ink { color: palette.sky, layer: 3 }, spacing: 2.0)
   sketch.label(tip, "+", Style { color: palette.sky, bold: true })
 }
@@ -128,7 +127,7 @@ fn draw_notes(edit sketch: Sketch, tracing: Tracing, now: Millis) {
       sketch.write(0, bottom, "{sun_at(first.start)}-{sun_at(last.start)}°", sunlit)
     } else {
       sketch.write(0, bottom - 1, "seen at", caption)
-      sketch.write(0, bottom, clock_text((first.start + last.start) / 2), caption)
+      sketch.write(0, bottom, clock_text(tracing.time(now)), caption)
     }
   }
 }

@@ -17,7 +17,7 @@ pub table Level | title: Str | days: Day | degrees: Int | percent: Int | reach: 
 
 // How much the game helps the player to allow for the sun. Each is less help than the one before.
 // - `needle`: the aim is also drawn on the comb, as the run that a bee would make for it.
-// - `readout`: the map gives the aim's angle from the sun.
+// - `readout`: the map gives the angle that a bee would dance for the aim.
 // - `clear_sky`: the map shows the sun.
 // - `clouds`: the sun is often hidden, and has to be worked out from the clock.
 pub type Help = needle | readout | clear_sky | clouds

@@ -11,3 +11,9 @@ pub fn Tracing.runs_seen(self, now: Millis) -> List<Run> {
 }
 
 pub fn Tracing.is_dancing(self, now: Millis) -> Bool { now < @dance.end }
+
+// The time that the chalk stands for, which is the average of its runs. With no chalk, it's now.
+pub fn Tracing.time(self, now: Millis) -> Millis {
+  seen = @runs_seen(now)
+  if seen.is_empty() { now } else { seen.sum(run => run.start) / seen.size }
+}

@@ -168,6 +168,10 @@ fn advice(app: App) -> Text {
       return reading_advice(help_on(app.season.level()))
     }
 
+    if tracing.runs_seen(app.season.colony.now).is_empty() {
+      return "You caught only the end of her dance. Tab finds another dancer."
+    }
+
     return "Her chalk holds for where the sun was, so mark it soon. Tab finds a dancer."
   }
 
@@ -180,7 +184,7 @@ fn advice(app: App) -> Text {
 
 table reading_advice(help: Help) -> Str {
   :needle    => "Steer the blue + into the middle of her runs, and mark. a d w s move it fast."
-  :readout   => "Up is toward the sun. Aim as far from the sun as she runs from upright."
+  :readout   => "Judge her angle on the dial, and aim to match it. A second is a kilometer."
   :clear_sky => "Add her angle to where the sun was. Each second of waggling is a kilometer."
   :clouds    => "The sun is at 90° at 06:00 and 180° at noon, and turns 15° an hour."
 }
@@ -190,7 +194,7 @@ fn map_half(app: App) {
     pane((edit sketch) => map_view.draw_by_day(edit sketch, app.season, app.aim))
     var reading = "aim {app.aim.bearing}°, {map_view.kilometers(app.aim.distance)}"
     if help_on(app.season.level()) is :needle | :readout {
-      reading += ", {comb_view.signed(app.aim.angle_from_sun(app.season.colony.now))}° from the sun"
+      reading += ", {comb_view.signed(app.aim_on_dial())} on the dial"
     }
 
     ui.label(reading, style: Style { ..plain, color: palette.sky }, align: :center)
@@ -203,7 +207,9 @@ fn comb_half(app: App) {
     if app.tracing is some(tracing) {
       pane((edit sketch) => {
         comb_view.draw_close_up(edit sketch, tracing, colony.now)
-        if help_on(level) is :needle { comb_view.draw_needle(edit sketch, app.aim, colony.now) }
+        if help_on(level) is :needle {
+          comb_view.draw_needle(edit sketch, app.aim_on_dial(), app.aim.distance)
+        }
       })
 
       ui.label(comb_view.timings(tracing, colony.now), style: plain, align: :center)

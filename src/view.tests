@@ -170,10 +170,23 @@ test "a season can be won from the keyboard" {
 
 test "the needle for one place turns as the sun moves" {
   var game = Game()
-  expect game.press("zdddddddw1").contains("aim 105°, 1.25 km, 0° from the sun")
+  expect game.press("zdddddddw\t").contains("aim 105°, 1.25 km, 0 on the dial")
   expect needle_column(game.screen()) == 20
-  expect game.press("zzzzzz").contains("aim 105°, 1.25 km, -90° from the sun")
+  expect game.press("zzzzzz\t").contains("aim 105°, 1.25 km, -90 on the dial")
   expect needle_column(game.screen()) == 10
+}
+
+test "the needle for the right place stays on the chalk, however old that is" {
+  var game = Game(:meadow, each(1, 2, 3))
+  _ = game.watch(8s)
+  _ = game.press("\tzzzz")
+  tracing = game.app.tracing else panic("somebody was dancing")
+  game.mark(tracing.dance.visit.patch.place)
+  seen = tracing.runs_seen(game.app.season.colony.now)
+  needle = turn(0, game.app.aim_on_dial())
+
+  // This allows for the level's error, and for the arrows' steps of 3 degrees.
+  expect (seen.sum(run => turn_between(needle, run.angle)) / seen.size).abs() <= 8 + 3
 }
 
 // Looks for a + that isn't the sign of one of the dial's numbers.
@@ -190,8 +203,8 @@ fn needle_column(screen: Str) -> Int? {
 
 test "later levels give less help" {
   var orchard = Game(:orchard), valley = Game(:valley)
-  expect orchard.press("z\t").contains("from the sun") and needle_column(orchard.screen()) is none
-  expect not valley.press("z\t").contains("° from the sun")
+  expect orchard.press("z\t").contains("on the dial") and needle_column(orchard.screen()) is none
+  expect not valley.press("z\t").contains("on the dial")
 }
 
 test "clouds hide the sun from the header, the map and the chalk" {

@@ -11,7 +11,7 @@ import ./sketch { Ink, Sketch, Spot }
 pub data Pose { spot: Spot, heading: F64 }
 pub data Coat { body: Ink, stripes: Ink }
 
-const wall = Ink { color: :rgb(150, 105, 35), layer: 1 }
+const wall = Ink { color: :rgb(150, 105, 35), layer: 1, is_dim: true }
 
 const cell_colors: List<Color> = [
   :rgb(34, 22, 6),
@@ -21,8 +21,8 @@ const cell_colors: List<Color> = [
 ]
 
 const worker = Coat {
-  body: Ink { color: :rgb(128, 104, 78), layer: 2 },
-  stripes: Ink { color: :rgb(168, 122, 48), layer: 2 },
+  body: Ink { color: :rgb(195, 160, 120), layer: 2, is_dim: true },
+  stripes: Ink { color: :rgb(245, 180, 70), layer: 2, is_dim: true },
 }
 
 const dancer = Coat {

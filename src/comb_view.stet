@@ -36,7 +36,7 @@ pub fn draw_floor(edit sketch: Sketch, colony: Colony) {
     pose = comb_art.dancer_pose(dance, colony.now, start, radius * 0.00016)
     comb_art.draw_dancer(edit sketch, pose, radius * 0.3)
 
-    behind = start.toward(F64(dance.runs[0].angle), radius * -0.24)
+    behind = start.toward(F64(dance.runs[0].angle), radius * -0.14)
     sketch.label(behind, " {bee + 1} ", tag_style(dance.visit.patch.flower))
   }
 }
@@ -59,7 +59,7 @@ pub fn draw_close_up(edit sketch: Sketch, tracing: Tracing, now: Millis) {
   for run in tracing.runs_seen(now) {
     tip = center.toward(F64(run.angle), speed * F64(run.duration))
     sketch.line(center, tip, chalk)
-    sketch.ring(tip, 0.7, pollen)
+    sketch.ring(tip, radius * 0.02, pollen)
   }
 
   if tracing.is_dancing(now) {

@@ -10,7 +10,7 @@ import ./season { Season }
 import ./sketch { Ink, Sketch, Spot }
 
 const paper: Color = :rgb(16, 30, 28)
-const grid = Ink { color: :rgb(120, 160, 145), layer: 1 }
+const grid = Ink { color: :rgb(120, 160, 145), layer: 1, is_dim: true }
 const sunbeam = Ink { color: palette.gold, layer: 3 }
 
 // A point of the country is at the sketch's center, and the scale is in dots to the meter.

@@ -16,7 +16,8 @@ pub fn Spot.toward(self, degrees: F64, length: F64) -> Spot {
 pub fn Spot.heading_to(self, other: Spot) -> F64 { (other.x - @x).atan2(@y - other.y).to_degrees() }
 
 // A cell has only one color, so ink on a higher layer takes the whole cell from a lower one.
-pub data Ink { color: Color, layer: u8 }
+// Without color, dimming is all that sets the backdrop apart.
+pub data Ink { color: Color, layer: u8, is_dim: Bool = false }
 
 data Cell { background: Color, dots: u8 = 0, ink: Ink = Ink { color: :usual, layer: 0 } }
 data Label { column: Int, row: Int, text: Text, style: Style }
@@ -117,9 +118,7 @@ pub fn Sketch.label(edit self, spot: Spot, text: Str, style: Style) {
 pub fn Sketch.paint(self, edit frame: Frame) {
   for index, cell in @cells {
     glyph = Char.of(blank_braille + u32(cell.dots)) else panic("every braille pattern exists")
-
-    // Without color, dimming is all that sets the backdrop apart.
-    style = Style { color: cell.ink.color, background: cell.background, dim: cell.ink.layer <= 1 }
+    style = Style { color: cell.ink.color, background: cell.background, dim: cell.ink.is_dim }
     frame.put(
       index % @columns,
       index / @columns,

@@ -14,3 +14,17 @@ SPEC.md is a brief, so these were decided here.
 5. The hives move only overnight, and only to a place that I marked.
 6. The map shows no patch that I haven't found, until the season is over.
 7. Reading the dances wins a season, and guessing doesn't.
+
+## Other rules
+- Bees forage from 200 m to 2 km from the hives, and the aim covers the same range. They keep dancing for a patch that has been found.
+- A patch blooms for three days. Poppies close at 12:00, buckwheat at 13:00, and primroses open at 12:00, but a marker finds them at any hour.
+- A day has 3 markers on the first level and 4 on the others. They're checked in the order that they were placed, and each finds at most one patch.
+- A marker that misses by less than twice its reach is reported as close, and earns nothing.
+- The hives may move to any of today's markers, even a miss, or to an earlier find that will still be in bloom.
+- Each day a patch offers 8, 20 or 4 jars as it opens, blooms and fades. Hives get all of that at the patch, a quarter at 1 km and none at 2 km, whether or not it was found. Ending a day early doesn't reduce it.
+- Only the runs that end while a dancer is being followed are traced. Waiting an hour goes on following her.
+- The first two levels show where the aim falls on the comb's dial. If there's chalk, that goes by the sun that it was drawn under.
+- On the last level, clouds hide the sun from the player for two hours in three.
+- The clock stops for a pause, for help, for a question, and while the terminal is too small. Aiming and marking work during a pause.
+- Every level is open from the start. Nothing is saved, so best scores last until the program ends.
+- Each season uses the seed after the last one's, and shows it at the end.

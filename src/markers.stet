@@ -17,6 +17,12 @@ pub type Markers { pub readonly all: List<Marker> }
       not (@all[i].outcome is :found(_) and @all[i].outcome == @all[j].outcome)
     }
   }
+  // Markers are checked in the order that they were placed.
+  claim every i in 0..@all.size {
+    every j in 0..i {
+      if @all[j].outcome is :unchecked { @all[i].outcome is :unchecked }
+    }
+  }
 
 pub fn Markers.new() -> Markers { Markers { all: [] } }
 
@@ -28,6 +34,9 @@ pub fn Markers.add(edit self, place: Point, day: Day) {
 
 // Takes back the latest marker, unless it has been checked.
 pub fn Markers.take_back(edit self) -> Bool {
+  claim result == (old @all).any(marker => marker.outcome is :unchecked)
+  claim @all == if result { (old @all)[..old @all.size - 1] } else { old @all }
+
   if @all.last()?.outcome is not :unchecked { return false }
   _ = @all.pop()
   true
@@ -45,17 +54,25 @@ spec fn is_on(marker: Marker, patch: Patch, reach: Int) -> Bool {
   patch.bloom_on(marker.day) is not none and marker.place.distance_to(patch.place) <= reach
 }
 
-// A reward is for a real patch under the marker. A marker gets none only if every patch under it
-// has rewarded another.
-spec fn is_fair(marker: Marker, all: [Marker], patches: [Patch], reach: Int) -> Bool {
+spec fn is_found_before(all: [Marker], at: Int, patch: Patch) -> Bool {
+  any i in 0..min(at, all.size) { all[i].outcome == :found(patch) }
+}
+
+// Whether the marker at this position has been told the truth. A reward is for a real patch under
+// it, and it goes without only if every patch under it has rewarded an earlier marker.
+pub spec fn is_fair(all: [Marker], at: Int, patches: [Patch], reach: Int) -> Bool {
+  marker = all.get(at) else return false
   match marker.outcome {
     :unchecked => false
     :found(patch) => patches.has(patch) and is_on(marker, patch, reach)
-    else => every patch in patches {
-      if is_on(marker, patch, reach) {
-        any other in all { other.outcome == :found(patch) }
+    :already_found(patch) => patches.has(patch)
+      and is_on(marker, patch, reach)
+      and every other in patches {
+        if is_on(marker, other, reach) { is_found_before(all, at, other) }
       }
-    }
+    :near_miss => (every patch in patches { not is_on(marker, patch, reach) })
+      and any patch in patches { is_on(marker, patch, 2 * reach) }
+    :bare => every patch in patches { not is_on(marker, patch, 2 * reach) }
   }
 }
 
@@ -66,7 +83,7 @@ pub fn Markers.check(edit self, patches: [Patch], reach: Meters) {
     if before.outcome is :unchecked {
       @all[i].place == before.place
         and @all[i].day == before.day
-        and is_fair(@all[i], @all, patches, reach)
+        and is_fair(@all, i, patches, reach)
     } else {
       @all[i] == before
     }

@@ -19,6 +19,7 @@ fn Markers.outcomes(self) -> List<Outcome> { @all.map(marker => marker.outcome) 
 test "a marker has to be within reach" {
   expect checked([(1, 1300)], [clover]).outcomes() == [:found(clover)]
   expect checked([(1, 1301)], [clover]).outcomes() == [:near_miss]
+  expect checked([(1, 1600)], [clover]).outcomes() == [:near_miss]
   expect checked([(1, 1601)], [clover]).outcomes() == [:bare]
   expect checked([(1, 1000)], []).outcomes() == [:bare]
 }

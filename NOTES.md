@@ -5,6 +5,7 @@ SPEC.md is a brief, so these were decided here.
 - **Do the marks move the hives by themselves?** No. At dusk the player chooses among the marks, or stays. The hives travel together on one wagon, and can go nowhere but to a mark.
 - **What is "the time of the dance", when the sun moves during it?** Each waggle run uses the sun at the moment that the run starts.
 - **Does the player ever see the flowers?** A patch appears on the map at dusk if a marker found it. The others appear only when the season is over.
+- **Which patch does a marker find, if two are within its reach?** The nearer of those that nobody has found. The other is left for a later marker.
 
 ## Rules that must always hold
 1. A bee dances only for a real patch that she has visited, while its flowers were open.

@@ -54,25 +54,32 @@ spec fn is_on(marker: Marker, patch: Patch, reach: Int) -> Bool {
   patch.bloom_on(marker.day) is not none and marker.place.distance_to(patch.place) <= reach
 }
 
-spec fn is_found_before(all: [Marker], at: Int, patch: Patch) -> Bool {
-  any i in 0..min(at, all.size) { all[i].outcome == :found(patch) }
+pub spec fn is_found_by(markers: [Marker], patch: Patch) -> Bool {
+  any marker in markers { marker.outcome == :found(patch) }
 }
 
-// Whether the marker at this position has been told the truth. A reward is for a real patch under
-// it, and it goes without only if every patch under it has rewarded an earlier marker.
-pub spec fn is_fair(all: [Marker], at: Int, patches: [Patch], reach: Int) -> Bool {
-  marker = all.get(at) else return false
+// Whether a marker has been told the truth. A reward is for the nearest patch under it that's left,
+// and it goes without only if all of them have rewarded earlier markers.
+pub spec fn is_fair(marker: Marker, earlier: [Marker], patches: [Patch], reach: Int) -> Bool {
+  opaque
+
   match marker.outcome {
     :unchecked => false
-    :found(patch) => patches.has(patch) and is_on(marker, patch, reach)
+    :found(patch) => patches.has(patch)
+      and is_on(marker, patch, reach)
+      and none_is_left(marker, earlier, patches, marker.place.distance_to(patch.place) - 1)
     :already_found(patch) => patches.has(patch)
       and is_on(marker, patch, reach)
-      and every other in patches {
-        if is_on(marker, other, reach) { is_found_before(all, at, other) }
-      }
+      and none_is_left(marker, earlier, patches, reach)
     :near_miss => (every patch in patches { not is_on(marker, patch, reach) })
       and any patch in patches { is_on(marker, patch, 2 * reach) }
     :bare => every patch in patches { not is_on(marker, patch, 2 * reach) }
+  }
+}
+
+spec fn none_is_left(marker: Marker, earlier: [Marker], patches: [Patch], reach: Int) -> Bool {
+  every patch in patches {
+    if is_on(marker, patch, reach) { is_found_by(earlier, patch) }
   }
 }
 
@@ -83,23 +90,34 @@ pub fn Markers.check(edit self, patches: [Patch], reach: Meters) {
     if before.outcome is :unchecked {
       @all[i].place == before.place
         and @all[i].day == before.day
-        and is_fair(@all, i, patches, reach)
+        and is_fair(@all[i], @all[..i], patches, reach)
     } else {
       @all[i] == before
     }
   }
 
   for i in 0..@all.size {
-    if @all[i].outcome is :unchecked { @all[i].outcome = @outcome_of(@all[i], patches, reach) }
+    if @all[i].outcome is :unchecked { @all[i].outcome = @outcome_of(i, patches, reach) }
   }
 }
 
-fn Markers.outcome_of(self, marker: Marker, patches: [Patch], reach: Meters) -> Outcome {
+fn Markers.outcome_of(self, at: Size, patches: [Patch], reach: Meters) -> Outcome {
+  require at < @all.size and @all[at].outcome is :unchecked
+  claim is_fair(Marker { ..@all[at], outcome: result }, @all[..at], patches, reach)
+  claim if result is :found(patch) { not is_found_by(@all, patch) }
+  claim result is not :unchecked
+
+  marker = @all[at]
   blooming = patches.filter(patch => patch.bloom_on(marker.day) is not none)
   in_reach = blooming.filter(patch => marker.place.distance_to(patch.place) <= reach)
-  if in_reach.first_where(patch => not @has_found(patch)) is some(patch) { return :found(patch) }
-  if in_reach.first() is some(patch) { return :already_found(patch) }
+  unfound = in_reach.filter(patch => not @has_found(patch))
+  if marker.nearest_of(unfound) is some(patch) { return :found(patch) }
+  if marker.nearest_of(in_reach) is some(patch) { return :already_found(patch) }
 
   is_near = blooming.any(patch => marker.place.distance_to(patch.place) <= 2 * reach)
   if is_near { :near_miss } else { :bare }
+}
+
+fn Marker.nearest_of(self, patches: [Patch]) -> Patch? {
+  patches.min_by(patch => @place.distance_to(patch.place))
 }

@@ -46,6 +46,12 @@ test "a marker between two patches finds just one, and leaves the other" {
   expect markers.reward() == 20
 }
 
+test "a marker that reaches two patches finds the nearer, and doesn't spoil the other's marker" {
+  patches = each([clover, borage], [borage, clover])
+  expect checked([(1, 1290), (1, 1000)], patches).outcomes() == [:found(borage), :found(clover)]
+  expect checked([(1, 1000), (1, 1400), (1, 1290)], patches).outcomes()[2] == :already_found(borage)
+}
+
 test "only an unchecked marker can be taken back" {
   var markers = checked([(1, 1000)], [clover])
   markers.add(at(50), 2)

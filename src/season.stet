@@ -21,6 +21,21 @@ pub type Season {
   pub readonly spread: Angle,
   rng: Rng,
 }
+  // A season keeps its country and its level, so the colony's claims are about the same patches
+  // and the same bounds on every day.
+  claim every method {
+    @colony.around.patches == old @colony.around.patches
+      and @level() == old @level()
+      and @spread == old @spread
+  }
+  // The days pass one at a time, and the season is over when its last has ended.
+  claim 1 <= @colony.around.day <= @colony.around.level.days
+  claim if @phase != :daytime {
+    (@phase == :over) == (@colony.around.day == @colony.around.level.days)
+  }
+  claim every method except [start_next_day] {
+    @day() == old @day() and (old @phase == :daytime or @phase == old @phase)
+  }
   // The hives move only overnight, and only to a marker.
   claim every method {
     @hives() == old @hives()
@@ -30,6 +45,9 @@ pub type Season {
   }
 
 pub fn Season.new(level: Level, seed: u64) -> Season {
+  claim result.level() == level and result.day() == 1 and result.hives() == origin
+  claim result.phase == :daytime and result.markers.all.is_empty()
+
   var rng = random.new(seed)
   land = Country.new(level, edit rng)
   around = Surroundings { level, patches: land.patches, day: 1, hives: origin }
@@ -66,6 +84,12 @@ pub fn Season.mark(edit self, place: Point) -> Bool {
 pub fn Season.take_back_marker(edit self) -> Bool { @markers.take_back() }
 
 pub fn Season.advance(edit self) {
+  claim if old @phase == :daytime {
+    @colony.now == old @colony.now + tick and (@phase == :daytime) == (@colony.now < dusk)
+  } else {
+    identical(self, old self)
+  }
+
   if @phase is not :daytime { return }
   @colony.advance()
   if @colony.now >= dusk { @end_day() }
@@ -115,6 +139,7 @@ pub fn Season.start_next_day(edit self, destination: Marker?) {
   require @phase == :evening
   require if destination is some(marker) { @markers.all.has(marker) }
   claim @hives() == (destination?.place else old @hives())
+  claim @day() == old @day() + 1 and @phase == :daytime and @colony.now == 0
 
   hives = destination?.place else @hives()
   around = Surroundings { ..@colony.around, day: @day() + 1, hives }

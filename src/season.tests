@@ -1,3 +1,8 @@
+import ./colony { forager_count }
+import ./dance { Dance }
+import ./daylight { sun_at }
+import ./geometry { turn, turn_between }
+
 fn first_opening(season: Season) -> Patch {
   season.colony.around.patches.first_where(patch => patch.first_day == 1) else panic("none opens")
 }
@@ -63,4 +68,47 @@ test "nectar falls away with distance" {
   patch = Patch { flower: :clover, place: origin, first_day: 1 }
   jars = [0, 1000, 2000, 5000].map(east => gathered([patch], Point { east, north: 0 }, 2))
   expect jars == [20, 5, 0, 0]
+}
+
+// Every dance that begins between now and dusk.
+fn watch_day(edit season: Season) -> List<Dance> {
+  var dances = List<Dance>()
+  while season.phase is :daytime {
+    season.advance()
+    for bee in 0..forager_count {
+      if season.colony.dance_of(bee) is some(dance) and dance.runs[0].start == season.colony.now {
+        dances.push(dance)
+      }
+    }
+  }
+
+  dances
+}
+
+test "after every move, the bees dance for each patch in range, from the new place" (
+  level: Level,
+  seed: u64,
+) {
+  var season = Season.new(level, seed), hives = origin
+  patches = season.colony.around.patches
+  for day in 1..=level.days {
+    next = patches.first_where(patch => patch.first_day == day) else panic("none opens")
+    _ = season.mark(next.place)
+    dances = watch_day(edit season)
+    for patch in patches {
+      is_in_range = 200 <= hives.distance_to(patch.place) <= 2000
+      expect dances.any(dance => dance.visit.patch == patch)
+        == (is_in_range and patch.bloom_on(day) is not none)
+    }
+
+    for dance in dances {
+      bearing = hives.bearing_to(dance.visit.patch.place)
+      expect dance.runs.all(run => {
+        turn_between(bearing, turn(sun_at(run.start), run.angle)).abs() <= level.degrees
+      })
+    }
+
+    if day < level.days { season.start_next_day(season.todays_markers()[0]) }
+    hives = next.place
+  }
 }

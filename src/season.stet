@@ -6,7 +6,7 @@ import ./daylight { dusk, hour, tick }
 import ./flowers { Day, Patch }
 import ./geometry { Angle, Point, origin }
 import ./levels { Level }
-import ./markers { Marker, Markers }
+import ./markers { Marker, Markers, is_fair }
 
 pub type Phase = daytime | evening | over
 
@@ -36,6 +36,32 @@ pub type Season {
   claim every method except [start_next_day] {
     @day() == old @day() and (old @phase == :daytime or @phase == old @phase)
   }
+  // Every marker waits for the dusk of the day that it was placed on, and no longer.
+  claim every marker in @markers.all {
+    marker.day <= @colony.around.day
+      and (marker.outcome is :unchecked)
+        == (@phase == :daytime and marker.day == @colony.around.day)
+  }
+  // Then it's judged by this season's patches and this level's reach.
+  claim every i, marker in @markers.all {
+    marker.outcome is :unchecked
+      or is_fair(marker, @markers.all[..i], @colony.around.patches, @colony.around.level.reach)
+  }
+  // Once it has been judged, it stays as it is.
+  claim every method {
+    every i, marker in old @markers.all {
+      marker.outcome is :unchecked or @markers.all.get(i) == marker
+    }
+  }
+  // Only the player adds or removes a marker, and nothing moves one.
+  claim every method except [mark, take_back_marker] {
+    @markers.all.size == old @markers.all.size and every i, marker in old @markers.all {
+      @markers.all[i].place == marker.place and @markers.all[i].day == marker.day
+    }
+  }
+  // No day has more markers than the level allows.
+  claim @markers.all.count(marker => marker.day == @colony.around.day)
+    <= @colony.around.level.markers
   // The hives move only overnight, and only to a marker.
   claim every method {
     @hives() == old @hives()
@@ -76,6 +102,12 @@ pub fn Season.markers_left(self) -> Int { @level().markers - @todays_markers().s
 
 // Returns false if the day is over, or its markers are used up.
 pub fn Season.mark(edit self, place: Point) -> Bool {
+  claim result
+    == (old @phase == :daytime
+      and old @markers.all.count(marker => marker.outcome is :unchecked) < @level().markers)
+  claim @markers.all
+    == if result { old @markers.all + [Marker { place, day: @day() }] } else { old @markers.all }
+
   if @phase is not :daytime or @markers_left() == 0 { return false }
   @markers.add(place, @day())
   true
@@ -101,11 +133,14 @@ pub fn Season.wait_an_hour(edit self) {
 
 // The bees gather a whole day's honey, however early the player stops watching.
 pub fn Season.end_day(edit self) {
+  claim @phase != :daytime
+
   if @phase is not :daytime { return }
-  @markers.check(@colony.around.patches, @level().reach)
-  jars = gathered(@colony.around.patches, @hives(), @day())
-  @harvests.push(Harvest { place: @hives(), jars })
-  @phase = if @day() == @level().days { :over } else { :evening }
+  around = @colony.around
+  @markers.check(around.patches, around.level.reach)
+  jars = gathered(around.patches, around.hives, around.day)
+  @harvests.push(Harvest { place: around.hives, jars })
+  @phase = if around.day == around.level.days { :over } else { :evening }
 }
 
 // A patch gives all of its nectar to hives that stand in it, a quarter at half the bees' range,

@@ -42,6 +42,17 @@ test "a find earns ten jars at dusk, once" {
   expect season.honey() == idle.honey() + 10
 }
 
+test "a marker is rewarded up to its level's reach, and not a meter farther" {
+  (level, reach) = each((Level.meadow, 350), (:orchard, 300), (:valley, 275), (:moor, 250))
+  for (meters, is_found) in [(reach, true), (reach + 1, false)] {
+    var season = Season.new(level, 1)
+    patch = first_opening(season)
+    _ = season.mark(Point { ..patch.place, east: patch.place.east + meters })
+    season.end_day()
+    expect season.markers.has_found(patch) == is_found
+  }
+}
+
 test "hives that move to an opening patch gather its full bloom" (level: Level, seed: u64) {
   var season = Season.new(level, seed)
   place = first_opening(season).place

@@ -6,7 +6,7 @@ import ./daylight { dusk, hour, tick }
 import ./flowers { Day, Patch }
 import ./geometry { Angle, Point, origin }
 import ./levels { Level }
-import ./markers { Marker, Markers, is_fair }
+import ./markers { Marker, Markers, is_fair, is_found_by }
 
 pub type Phase = daytime | evening | over
 
@@ -62,6 +62,15 @@ pub type Season {
   // No day has more markers than the level allows.
   claim @markers.all.count(marker => marker.day == @colony.around.day)
     <= @colony.around.level.markers
+  // Each day that has ended has one harvest, from where the hives stood, and that never changes.
+  claim @harvests.size == @colony.around.day - if @phase == :daytime { 1 } else { 0 }
+  claim every i, harvest in @harvests {
+    harvest.jars == jars_from(@colony.around.patches, harvest.place, i + 1)
+  }
+  claim @phase == :daytime or @harvests.last()?.place == @colony.around.hives
+  claim every method {
+    every i, harvest in old @harvests { @harvests.get(i) == harvest }
+  }
   // The hives move only overnight, and only to a marker.
   claim every method {
     @hives() == old @hives()
@@ -91,8 +100,23 @@ pub fn Season.level(self) -> Level { @colony.around.level }
 pub fn Season.day(self) -> Day { @colony.around.day }
 pub fn Season.hives(self) -> Point { @colony.around.hives }
 
-pub fn Season.honey(self) -> Int { @markers.reward() + @harvests.sum(harvest => harvest.jars) }
-pub fn Season.has_met_goal(self) -> Bool { @honey() >= @level().goal }
+pub fn Season.honey(self) -> Int {
+  claim result == jars_earned(self)
+
+  @markers.reward() + @harvests.sum(harvest => harvest.jars)
+}
+
+pub fn Season.has_met_goal(self) -> Bool {
+  // Exactly the goal is enough.
+  claim result == not (jars_earned(self) < @level().goal)
+
+  @honey() >= @level().goal
+}
+
+spec fn jars_earned(season: Season) -> Int {
+  10 * season.markers.all.count(marker => marker.outcome is :found(_))
+    + season.harvests.sum(harvest => harvest.jars)
+}
 
 pub fn Season.todays_markers(self) -> List<Marker> {
   @markers.all.filter(marker => marker.day == @day())
@@ -146,6 +170,11 @@ pub fn Season.end_day(edit self) {
 // A patch gives all of its nectar to hives that stand in it, a quarter at half the bees' range,
 // and none beyond it.
 fn gathered(patches: [Patch], hives: Point, day: Day) -> Int {
+  claim result == jars_from(patches, hives, day)
+
+  // Hives never lose honey, and never get more than the flowers offer.
+  claim 0 <= result <= patches.sum(patch => jars_offered(patch, day))
+
   weighted = patches.sum(patch => {
     bloom = patch.bloom_on(day) else return 0
     nearness = max(flight_range - hives.distance_to(patch.place), 0)
@@ -153,6 +182,22 @@ fn gathered(patches: [Patch], hives: Point, day: Day) -> Int {
   })
 
   weighted / (flight_range * flight_range)
+}
+
+spec fn jars_offered(patch: Patch, day: Int) -> Int {
+  match day - patch.first_day {
+    0 => 8
+    1 => 20
+    2 => 4
+    else => 0
+  }
+}
+
+spec fn jars_from(patches: [Patch], hives: Point, day: Int) -> Int {
+  patches.sum(patch => {
+    short_of_range = max(2000 - hives.distance_to(patch.place), 0)
+    jars_offered(patch, day) * short_of_range * short_of_range
+  }) / (2000 * 2000)
 }
 
 // The markers that the hives may move to: today's, and earlier finds that will still be in bloom.
@@ -165,6 +210,15 @@ pub fn Season.destinations(self) -> List<Marker> {
 
 // The jars that hives at this place would gather tomorrow, from just the patches that were found.
 pub fn Season.forecast(self, place: Point) -> Int {
+  claim result == jars_from(
+    @colony.around.patches.filter(patch => is_found_by(@markers.all, patch)),
+    place,
+    @day() + 1,
+  )
+
+  // It never promises more than the hives will get.
+  claim result <= jars_from(@colony.around.patches, place, @day() + 1)
+
   found = @colony.around.patches.filter(patch => @markers.has_found(patch))
   gathered(found, place, @day() + 1)
 }

@@ -75,6 +75,22 @@ test "an earlier find is a destination until it has faded" {
   }
 }
 
+// A whole season in the meadow, with three finds and no move.
+fn finished_season(seed: u64) -> Season {
+  var season = Season.new(:meadow, seed)
+  for patch in copy season.colony.around.patches[..3] { _ = season.mark(patch.place) }
+  season.end_day()
+  season.start_next_day(none)
+  season.end_day()
+  season
+}
+
+test "exactly the goal wins, and a jar less doesn't" {
+  seasons = List.filled_by(500, seed => finished_season(u64(seed)))
+  expect seasons.first_where(season => season.honey() == 50)?.has_met_goal() == true
+  expect seasons.first_where(season => season.honey() == 49)?.has_met_goal() == false
+}
+
 test "nectar falls away with distance" {
   patch = Patch { flower: :clover, place: origin, first_day: 1 }
   jars = [0, 1000, 2000, 5000].map(east => gathered([patch], Point { east, north: 0 }, 2))

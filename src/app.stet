@@ -1,6 +1,6 @@
 // The state of the interface, and what the player can do to it. It knows nothing about the screen.
 import ./aim { Aim }
-import ./colony { forager_count }
+import ./colony { forager_count, is_real }
 import ./geometry { Point }
 import ./levels { Level }
 import ./markers { Marker }
@@ -25,6 +25,24 @@ pub type App {
   // In the evening, 0 is to stay, and the rest count through the season's destinations.
   pub readonly choice: Size = 0,
 }
+  // Nothing swaps the country or the level in the middle of a season.
+  claim every method except [start_season, leave_season] {
+    @is_in_menu == old @is_in_menu
+      and @seed == old @seed
+      and (@is_in_menu
+        or (@season.colony.around.patches == old @season.colony.around.patches
+          and @season.level() == old @season.level()))
+  }
+  // Only starting the next day moves the hives.
+  claim every method except [start_season, leave_season, start_next_day] {
+    @is_in_menu or @season.hives() == old @season.hives()
+  }
+  // The chalk is always of one of today's dances, so it points from where the hives are now.
+  claim if not @is_in_menu and @tracing is some(chalk) {
+    is_real(:dancing(chalk.dance), @season.colony.around, @season.colony.now)
+  }
+  // The aim stays where the bees can forage.
+  claim 200 <= @aim.distance <= 2000
 
 pub fn App.new(seed: u64) -> App { App { season: season_for_show(), seed } }
 
@@ -39,8 +57,10 @@ pub fn App.move_level(edit self, step: Int) {
 }
 
 pub fn App.start_season(edit self) {
-  (@season, @is_in_menu) = (Season.new(@chosen_level, @seed), false)
+  claim @season.level() == old @chosen_level and not @is_in_menu
+
   @reset_tools()
+  (@season, @is_in_menu) = (Season.new(@chosen_level, @seed), false)
 }
 
 // A season counts only if it was finished, and a win suggests the next level.
@@ -103,7 +123,17 @@ pub fn App.aim_on_dial(self) -> Int {
 }
 
 // The advice line already says when the markers have run out.
-pub fn App.place_marker(edit self) { _ = @season.mark(@aim.place(@season.hives())) }
+pub fn App.place_marker(edit self) {
+  // The marker goes where it was aimed, from where the hives stand today.
+  spec aimed = (old @season).hives().toward(old @aim.bearing, old @aim.distance)
+  claim if old @season.phase == :daytime and old @season.markers_left() > 0 {
+    @season.markers.all == old @season.markers.all + [Marker { place: aimed, day: @season.day() }]
+  } else {
+    @season.markers.all == old @season.markers.all
+  }
+
+  _ = @season.mark(@aim.place(@season.hives()))
+}
 
 pub fn App.take_back_marker(edit self) { _ = @season.take_back_marker() }
 
@@ -120,10 +150,22 @@ fn App.chosen_marker(self) -> Marker? {
   if @choice == 0 { none } else { @season.destinations()[@choice - 1] }
 }
 
-pub fn App.chosen_place(self) -> Point { @chosen_marker()?.place else @season.hives() }
+pub fn App.chosen_place(self) -> Point {
+  claim if @choice == 0 {
+    result == @season.hives()
+  } else {
+    result == @season.destinations()[@choice - 1].place
+  }
+
+  @chosen_marker()?.place else @season.hives()
+}
 
 pub fn App.start_next_day(edit self) {
-  // allow(slow-guard): it looks through a few markers, once a day.
-  @season.start_next_day(@chosen_marker())
+  claim @season.hives() == (old self).chosen_place()
+
+  destination = @chosen_marker()
   @reset_tools()
+
+  // allow(slow-guard): it looks through a few markers, once a day.
+  @season.start_next_day(destination)
 }

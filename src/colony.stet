@@ -32,7 +32,7 @@ pub type Colony {
   claim every activity in @foragers { is_real(activity, @around, @now) }
 
 // A bee only ever works one of this country's patches, today, from where the hives are.
-spec fn is_real(activity: Activity, around: Surroundings, now: Int) -> Bool {
+pub spec fn is_real(activity: Activity, around: Surroundings, now: Int) -> Bool {
   match activity {
     :resting(_) => true
     :flying_out(patch, _) => around.patches.has(patch)

@@ -34,7 +34,9 @@ pub type Season {
     (@phase == :over) == (@colony.around.day == @colony.around.level.days)
   }
   claim every method except [start_next_day] {
-    @day() == old @day() and (old @phase == :daytime or @phase == old @phase)
+    @colony.around == old @colony.around
+      and @colony.now >= old @colony.now
+      and (old @phase == :daytime or @phase == old @phase)
   }
   // Every marker waits for the dusk of the day that it was placed on, and no longer.
   claim every marker in @markers.all {
@@ -202,6 +204,14 @@ spec fn jars_from(patches: [Patch], hives: Point, day: Int) -> Int {
 
 // The markers that the hives may move to: today's, and earlier finds that will still be in bloom.
 pub fn Season.destinations(self) -> List<Marker> {
+  claim every marker: Marker {
+    result.has(marker)
+      == (@markers.all.has(marker)
+        and (marker.day == @day()
+          or (marker.outcome is :found(patch)
+            and patch.first_day <= @day() + 1 < patch.first_day + 3)))
+  }
+
   @markers.all.filter(marker => {
     marker.day == @day()
       or (marker.outcome is :found(patch) and patch.bloom_on(@day() + 1) is not none)

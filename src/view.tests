@@ -126,6 +126,14 @@ test "a marker goes where the aim is, and can be taken back" {
   expect game.press("u").contains("1 left")
 }
 
+test "after a move, the aim is measured from where the hives are now" {
+  var game = Game()
+  _ = game.press("dddddd ey{down}\r")
+  expect game.app.season.hives() == Point { east: 1000, north: 0 }
+  expect game.press("w ").contains("aim 0°, 1.25 km")
+  expect game.app.season.todays_markers()[0].place == Point { east: 1000, north: 1250 }
+}
+
 test "the map gives nothing away while the bees dance" (level: Level, seed: u64) {
   var game = Game(level, seed), other = Game(level, 0)
   for keys in ["", "z", "1 z", "dd 2zz"] {

@@ -3,8 +3,9 @@ import extra/tui { Color, Style }
 import ./aim { Aim }
 import ./comb_view { dial_span }
 import ./daylight { sun_at }
-import ./flowers { Patch }
-import ./geometry { Point, origin }
+import ./flowers { Day, Patch }
+import ./geometry { Meters, Point, origin }
+import ./markers { Marker }
 import ./palette { caption, faint, sunlit }
 import ./season { Season }
 import ./sketch { Ink, Sketch, Spot }
@@ -39,8 +40,8 @@ pub fn draw_by_day(edit sketch: Sketch, season: Season, aim: Aim) {
     sketch.label(sun, " ☼ ", sunlit)
   }
 
-  draw_pointer(edit sketch, map, season, aim.place(season.hives()))
-  draw_markers(edit sketch, map, season)
+  draw_pointer(edit sketch, map, season.level().reach, aim.place(season.hives()))
+  draw_markers(edit sketch, map, season.markers.all, season.day())
   sketch.label(map.center, "⌂", sunlit)
 
   left = "▲ {season.markers_left()} left"
@@ -52,18 +53,20 @@ pub fn draw_at_dusk(edit sketch: Sketch, season: Season, chosen: Point) {
   places = season.destinations().map(marker => marker.place)
   map = Projection(sketch, season.hives(), span_for(places, season.hives()))
   draw_compass(edit sketch, map)
-  draw_pointer(edit sketch, map, season, chosen)
+  draw_pointer(edit sketch, map, season.level().reach, chosen)
 
   ahead = map.center.toward(F64(season.spread), sketch.radius() - 1.0)
   sketch.line(map.center, ahead, Ink { color: palette.cream, layer: 3 }, spacing: 3.0)
   sketch.write(1, sketch.rows - 1, "··· toward new flowers", caption)
 
-  draw_markers(edit sketch, map, season)
+  draw_markers(edit sketch, map, season.markers.all, season.day())
   sketch.label(map.center, "⌂", sunlit)
 }
 
 // The whole country at last, with the wagon's route and the patches that were missed.
 pub fn draw_revealed(edit sketch: Sketch, season: Season) {
+  proved require season.phase == :over
+
   places = season.colony.around.patches.map(patch => patch.place)
     + season.harvests.map(harvest => harvest.place)
   middle = Point {
@@ -78,7 +81,7 @@ pub fn draw_revealed(edit sketch: Sketch, season: Season) {
     if marker.outcome is :found(patch) { draw_patch(edit sketch, map, patch, "✿") }
   }
 
-  draw_stakes(edit sketch, map, season)
+  draw_stakes(edit sketch, map, season.markers.all)
 
   var last_stop = map.spot(origin)
   for index, harvest in season.harvests {
@@ -114,18 +117,18 @@ fn draw_compass(edit sketch: Sketch, map: Projection) {
   }
 }
 
-// A line from the hives to a place, and a circle as wide as a marker's reach.
-fn draw_pointer(edit sketch: Sketch, map: Projection, season: Season, place: Point) {
+// A line from the hives in the center to a place, and a circle as wide as a marker's reach.
+fn draw_pointer(edit sketch: Sketch, map: Projection, reach: Meters, place: Point) {
   ink = Ink { color: palette.sky, layer: 4 }
-  sketch.line(map.spot(season.hives()), map.spot(place), ink)
-  sketch.ring(map.spot(place), F64(season.level().reach) * map.scale, ink)
+  sketch.line(map.center, map.spot(place), ink)
+  sketch.ring(map.spot(place), F64(reach) * map.scale, ink)
 }
 
-fn draw_markers(edit sketch: Sketch, map: Projection, season: Season) {
-  for marker in season.markers.all {
+fn draw_markers(edit sketch: Sketch, map: Projection, markers: [Marker], day: Day) {
+  for marker in markers {
     :found(patch) = marker.outcome else continue
     spot = map.spot(patch.place)
-    if patch.bloom_on(season.day()) is none {
+    if patch.bloom_on(day) is none {
       sketch.label(spot, "✿", faint)
       continue
     }
@@ -136,12 +139,12 @@ fn draw_markers(edit sketch: Sketch, map: Projection, season: Season) {
     draw_patch(edit sketch, map, patch, "✿")
   }
 
-  draw_stakes(edit sketch, map, season)
+  draw_stakes(edit sketch, map, markers)
 }
 
 // The markers that aren't on a patch, as far as the player knows.
-fn draw_stakes(edit sketch: Sketch, map: Projection, season: Season) {
-  for marker in season.markers.all {
+fn draw_stakes(edit sketch: Sketch, map: Projection, markers: [Marker]) {
+  for marker in markers {
     match marker.outcome {
       :unchecked => sketch.label(map.spot(marker.place), "▲", caption)
       :near_miss | :bare => sketch.label(map.spot(marker.place), "×", faint)

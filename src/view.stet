@@ -239,6 +239,8 @@ fn evening(edit app: App) {
 }
 
 fn season_end(edit app: App) {
+  proved require app.season.phase == :over
+
   ui.row(height: :fill, () => {
     report_half(app.season, () => {
       report.verdict(app.season)

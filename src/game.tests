@@ -1,0 +1,67 @@
+// Plays the game by its keys, for the tests of the screen. A Session runs the view with no
+// terminal.
+import extra/term_ui as ui
+import extra/tui
+import ./app { App }
+import ./daylight { tick }
+import ./flowers { Patch }
+import ./geometry { Point, turn_between }
+import ./levels { Level }
+import ./view { show }
+
+pub const up = "\x1b[A"
+pub const down = "\x1b[B"
+pub const right = "\x1b[C"
+pub const left = "\x1b[D"
+
+pub data Game { app: App, session: ui.Session }
+
+pub fn Game.new(level: Level = :meadow, seed: u64 = 1) -> Game {
+  var game = Game { app: App.new(seed), session: ui.Session.new((80, 24)) }
+  _ = game.press(down.repeat(Int(level)) + "\r")
+  game
+}
+
+pub fn Game.frame(edit self) -> tui.Frame {
+  edit app = @app
+  @session.render((edit provider) => with ui.View = edit provider { show(edit app) })
+}
+
+pub fn Game.screen(edit self) -> Text { @frame().text() }
+
+// Each of these returns the screen afterward.
+pub fn Game.press(edit self, keys: Str) -> Text {
+  @session.send_keys(keys)
+  @screen()
+}
+
+pub fn Game.watch(edit self, time: Duration) -> Text {
+  for _ in 0..time.ms() / tick {
+    @session.advance(Duration.from_ms(tick))
+    _ = @screen()
+  }
+
+  @screen()
+}
+
+// Steers the aim as near to a place as the arrows go, and marks it.
+pub fn Game.mark(edit self, place: Point) {
+  hives = @app.season.hives()
+  turns = turn_between(@app.aim.bearing, hives.bearing_to(place)) / 3
+  steps = (hives.distance_to(place) - @app.aim.distance) / 50
+  _ = @press((if turns > 0 { right } else { left }).repeat(turns.abs()))
+  _ = @press((if steps > 0 { up } else { down }).repeat(steps.abs()) + " ")
+}
+
+pub fn Game.patches(self) -> List<Patch> { @app.season.colony.around.patches }
+
+// The drawing that begins at this column: 0 for the comb, or 40 for the map.
+pub fn half(screen: Str, column: Size) -> Text {
+  var text = ""
+  for line in screen.lines()[1..21] {
+    for char in line.pad_end(80).char_list()[column..column + 40] { text.push_char(char) }
+    text.add("\n")
+  }
+
+  text
+}

@@ -2,11 +2,12 @@
 // terminal.
 import extra/term_ui as ui
 import extra/tui
-import ./app { App }
+import ./app { App, app_playing }
 import ./daylight { tick }
 import ./flowers { Patch }
 import ./geometry { Point, turn_between }
 import ./levels { Level }
+import ./season { Season }
 import ./view { show }
 
 pub const up = "\x1b[A"
@@ -20,6 +21,10 @@ pub fn Game.new(level: Level = :meadow, seed: u64 = 1) -> Game {
   var game = Game { app: App.new(seed), session: ui.Session.new((80, 24)) }
   _ = game.press(down.repeat(Int(level)) + "\r")
   game
+}
+
+pub fn Game.playing(take season: Season, size: (Int, Int) = (80, 24)) -> Game {
+  Game { app: app_playing(season), session: ui.Session.new(size) }
 }
 
 pub fn Game.frame(edit self) -> tui.Frame {

@@ -3,6 +3,12 @@ import ./dance { Dance }
 import ./daylight { sun_at }
 import ./geometry { turn, turn_between }
 
+// A new season in a country that the test has laid out.
+pub fn season_among(level: Level, take patches: List<Patch>, spread: Angle = 0) -> Season {
+  around = Surroundings { level, patches, day: 1, hives: origin }
+  Season { ..Season.new(level, 0), colony: Colony.at_dawn(around, random.new(0)), spread }
+}
+
 fn first_opening(season: Season) -> Patch {
   season.colony.around.patches.first_where(patch => patch.first_day == 1) else panic("none opens")
 }

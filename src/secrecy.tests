@@ -1,0 +1,57 @@
+// The proofs are about the map's drawing. This is about the screen that it's put on.
+import ./flowers { Patch }
+import ./game { Game, down, half }
+import ./levels { Level }
+import ./season { season_among }
+
+// The honey and the word "close" are meant to hint at patches that haven't been found.
+fn without_hints(dusk: Str) -> Text {
+  var text = ""
+  for line in dusk.lines()[1..] {
+    is_hint = line.contains("the hives gathered") or line.contains("× nothing")
+    for char in line.pad_end(80).char_list()[if is_hint { 43 } else { 0 }..] {
+      text.push_char(char)
+    }
+
+    text.add("\n")
+  }
+
+  text
+}
+
+// Plays up to the last dusk. Returns each map that was seen by day, and each evening's whole
+// screen.
+fn sights(edit player: Game, targets: [Patch], choice: Size) -> List<Text> {
+  var seen = List<Text>()
+  for day in 1..=player.app.season.level().days {
+    seen.push(half(player.press("z\t "), 40))
+    target = targets.first_where(patch => patch.first_day == day) else panic("none opens")
+    player.mark(target.place)
+    seen.push(half(player.press("zzzz"), 40))
+    dusk = player.press("ey")
+    if player.app.season.phase is :evening {
+      seen.push(without_hints(dusk))
+      seen.push(without_hints(player.press(down.repeat(choice))))
+      _ = player.press("\r")
+    }
+  }
+
+  seen
+}
+
+type Choice = Int where 0 <= it <= 3
+
+test "taking away the patches that I never find changes nothing that I see" (
+  level: Level,
+  seed: u64,
+  choice: Choice,
+) {
+  var whole = Game(level, seed)
+  patches = whole.patches()
+  seen = sights(edit whole, patches, choice)
+
+  found = patches.filter(patch => whole.app.season.markers.has_found(patch))
+  expect found.size < patches.size
+  var emptied = Game.playing(season_among(level, found, whole.app.season.spread))
+  expect sights(edit emptied, patches, choice) == seen
+}

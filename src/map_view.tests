@@ -1,0 +1,185 @@
+// Reads the map back from the screen, as a player would with a ruler and a protractor.
+import extra/tui
+import ./game { Game, down }
+import ./geometry { nearest, turn, turn_between }
+import ./levels { Level }
+import ./season { season_among }
+
+// On a terminal this large, a cell is about 50 m wide and 100 m high.
+const large = (200, 56)
+const within_a_cell = 120
+
+data Glyph { char: Char, color: Color, spot: Spot }
+
+// What's drawn between the header and the lines at the foot, from this column on.
+fn glyphs_of(frame: tui.Frame, first_column: Size) -> List<Glyph> {
+  var glyphs = List<Glyph>()
+  for row, runs in frame.runs() {
+    var column = 0
+    for run in runs {
+      for char in run.text.chars {
+        if column >= first_column and 1 <= row < frame.rows - 1 {
+          spot = Spot { x: F64(column * 2) + 0.5, y: F64(row * 4) + 1.5 }
+          glyphs.push(Glyph { char, color: run.style.color, spot })
+        }
+
+        column += 1
+      }
+    }
+  }
+
+  glyphs
+}
+
+// `scale` is in meters to the dot.
+data Reading { glyphs: List<Glyph>, hives: Point, center: Spot, scale: F64 }
+
+// The scale comes from the outer ring, which is 2 km from the hives.
+fn read_map(edit player: Game) -> Reading {
+  glyphs = glyphs_of(player.frame(), if player.app.season.phase is :daytime { 100 } else { 43 })
+  center = glyphs.first_where(glyph => glyph.char == '⌂')?.spot else panic("there are no hives")
+  radii = glyphs
+    .filter(glyph => glyph.color == grid.color and glyph.is_dots())
+    .map(glyph => (glyph.spot.x - center.x).hypot(glyph.spot.y - center.y))
+    .sorted_by(radius => radius)
+  scale = 2000.0 / radii[radii.size * 2 / 3]
+  Reading { glyphs, hives: player.app.season.hives(), center, scale }
+}
+
+fn Glyph.is_dots(self) -> Bool { @char is '⠁'..='⣿' }
+
+fn Reading.places(self, is_wanted: fn(Glyph) -> Bool) -> List<Point> {
+  @glyphs.filter(glyph => is_wanted(glyph)).map(glyph => Point {
+    east: @hives.east + nearest((glyph.spot.x - @center.x) * @scale),
+    north: @hives.north - nearest((glyph.spot.y - @center.y) * @scale),
+  })
+}
+
+fn Reading.dots(self, color: Color) -> List<Point> {
+  @places(glyph => glyph.is_dots() and glyph.color == color)
+}
+
+// Whether the symbol is at each of these places, and nowhere else.
+fn Reading.shows(self, symbol: Char, places: [Point]) -> Bool {
+  drawn = @places(glyph => glyph.char == symbol and glyph.spot.y > 6.0)  // The top row has a count.
+  drawn.size == places.size
+    and places.all(place => drawn.any(other => place.distance_to(other) <= within_a_cell))
+}
+
+// Whether there are some of these places over a kilometer out, and all of those lie this way.
+fn Reading.lie_toward(self, places: [Point], bearing: Int) -> Bool {
+  far = places.filter(place => @hives.distance_to(place) > 1000)
+  not far.is_empty()
+    and far.all(place => turn_between(turn(0, bearing), @hives.bearing_to(place)).abs() <= 4)
+}
+
+// The blue ring is as wide as a marker's reach, so its far side is that much beyond the place.
+fn Reading.points_at(self, place: Point, reach: Int) -> Bool {
+  dots = @dots(palette.sky)
+  farthest = dots.map(dot => @hives.distance_to(dot)).max() else return false
+  around = dots.filter(dot => (place.distance_to(dot) - reach).abs() <= within_a_cell / 2)
+  (farthest - @hives.distance_to(place) - reach).abs() <= within_a_cell / 2
+    and [0, 90, 180, 270].all(side => {
+      around.any(dot => turn_between(side, place.bearing_to(dot)).abs() <= 30)
+    })
+}
+
+fn at(east: Int, north: Int) -> Point { Point { east, north } }
+
+const clover = Patch { flower: :clover, place: at(1200, -100), first_day: 1 }
+const borage = Patch { flower: :borage, place: at(-700, 900), first_day: 1 }
+
+fn game_on(level: Level, spread: Int = 0) -> Game {
+  Game.playing(season_among(level, [clover, borage], spread), large)
+}
+
+test "the compass has north at the top, and rings at 1 and 2 km" {
+  var player = game_on(:meadow)
+  _ = player.press("z")  // At dawn, the sun covers the E.
+  map = read_map(edit player)
+  for quarter, letter in "NESW".char_list() {
+    expect map.lie_toward(map.places(glyph => glyph.char == letter), 90 * quarter)
+  }
+
+  radii = map.dots(grid.color).map(dot => origin.distance_to(dot))
+  expect radii.all(radius => min((radius - 1000).abs(), (radius - 2000).abs()) <= within_a_cell)
+  expect radii.any(radius => radius < 1500)
+}
+
+test "the map's sun and its beam turn 15 degrees an hour, every day, unless clouds hide them" {
+  level = each(Level.all)
+  var player = game_on(level)
+  for _ in 1..=level.days {
+    for hours in 0..12 {
+      map = read_map(edit player)
+      (sun, beam) = (map.places(glyph => glyph.char == '☼'), map.dots(palette.gold))
+      if level == :moor and hours % 3 != 0 {
+        expect sun.is_empty() and beam.is_empty() and player.screen().contains("sun hidden")
+      } else {
+        expect map.lie_toward(sun, 90 + 15 * hours) and map.lie_toward(beam, 90 + 15 * hours)
+        expect player.screen().contains("sun {90 + 15 * hours}°")
+      }
+
+      _ = player.press("z")
+    }
+
+    _ = player.press("\r")
+  }
+}
+
+test "the aim and the markers are drawn where they are, before and after a move" {
+  level = each(Level.all)
+  var player = game_on(level)
+  _ = player.press("dddddd w")
+  var map = read_map(edit player)
+  expect map.shows('▲', [at(1000, 0)]) and map.points_at(at(1250, 0), level.reach)
+
+  _ = player.press("dddddd ey{down}\raaaaaa w")
+  map = read_map(edit player)
+  expect map.hives == at(1000, 0)
+  expect map.shows('▲', [origin]) and map.points_at(at(-250, 0), level.reach)
+  expect map.shows('✿', [clover.place]) and map.shows('×', [at(0, -1250)])
+}
+
+test "dusk shows the find where it really is, and points to each choice" {
+  var player = game_on(:meadow)
+  _ = player.press("dddddd dddddd ey")
+  for place in [at(1000, 0), at(0, -1000)] {
+    _ = player.press(down)
+    map = read_map(edit player)
+    expect map.points_at(place, 350)
+    expect map.shows('✿', [clover.place]) and map.shows('×', [at(0, -1000)])
+  }
+}
+
+test "dusk tells which way the bloom spreads" {
+  (spread, name) = each((45, "north-east"), (180, "south"), (290, "west"))
+  var player = game_on(:meadow, spread)
+  expect player.press("ey").contains(" {name}.")
+  map = read_map(edit player)
+  expect map.lie_toward(map.dots(palette.cream), spread)
+}
+
+test "the last map has the found and the missed patches on the right sides of the route" {
+  var player = game_on(:meadow)
+  _ = player.press("dddddd ey{down}\rey")
+  glyphs = glyphs_of(player.frame(), 43)
+  spots = "12✿○".char_list().map(symbol => {
+    glyphs.first_where(glyph => glyph.char == symbol)?.spot else panic("{symbol} is missing")
+  })
+
+  // The hives moved a kilometer from the first stop to the second.
+  map = Reading {
+    glyphs,
+    hives: origin,
+    center: spots[0],
+    scale: 1000.0 / (spots[1].x - spots[0].x),
+  }
+
+  for (symbol, place) in [('2', at(1000, 0)), ('✿', clover.place), ('○', borage.place)] {
+    drawn = map.places(glyph => glyph.char == symbol)
+
+    // One is in the legend.
+    expect drawn.size == 2 and drawn[0].distance_to(place) <= within_a_cell
+  }
+}

@@ -21,6 +21,11 @@ pub fn sun_at(time: Millis) -> Angle {
   claim if time == 6 * hour { result == 180 }
   claim if time == dusk { result == 270 }
 
+  // In between, it moves evenly, a whole degree at a time.
+  claim if time <= dusk {
+    (result - 90) * 4 * minute <= time < (result - 89) * 4 * minute
+  }
+
   turn(90, time * 15 / hour)
 }
 

@@ -1,5 +1,5 @@
 // Kinds of flower, and the patches that they grow in.
-import ./daylight { Millis, hour_of }
+import ./daylight { Millis, dusk, hour, hour_of }
 import ./geometry { Point }
 
 // The season's first day is 1. A patch may have opened the day before.
@@ -40,5 +40,15 @@ pub fn Patch.bloom_on(self, day: Day) -> Bloom? {
 }
 
 pub fn Patch.is_open(self, day: Day, time: Millis) -> Bool {
+  claim if time < dusk {
+    result
+      == (@first_day <= day < @first_day + 3 and match @flower {
+        :poppy => time < 6 * hour
+        :buckwheat => time < 7 * hour
+        :primrose => time >= 6 * hour
+        :clover | :mustard | :borage | :lavender | :marigold | :lime => true
+      })
+  }
+
   @bloom_on(day) is not none and @flower.opens <= hour_of(time) < @flower.closes
 }

@@ -1,4 +1,3 @@
-import ./daylight { hour }
 import ./geometry { origin }
 
 const poppies = Patch { flower: :poppy, place: origin, first_day: 2 }

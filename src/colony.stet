@@ -35,7 +35,7 @@ pub type Colony {
 pub spec fn is_real(activity: Activity, around: Surroundings, now: Int) -> Bool {
   match activity {
     :resting(_) => true
-    :flying_out(patch, _) => around.patches.has(patch)
+    :flying_out(patch, _) => is_in_range(patch, around)
     :flying_home(visit, _) => has_happened(visit, around, now)
     :dancing(dance) => has_happened(dance.visit, around, now)
       and dance.hives == around.hives
@@ -43,20 +43,33 @@ pub spec fn is_real(activity: Activity, around: Surroundings, now: Int) -> Bool 
   }
 }
 
+spec fn is_in_range(patch: Patch, around: Surroundings) -> Bool {
+  around.patches.has(patch) and 200 <= around.hives.distance_to(patch.place) <= 2000
+}
+
 spec fn has_happened(visit: Visit, around: Surroundings, now: Int) -> Bool {
-  around.patches.has(visit.patch) and visit.day == around.day and visit.time <= now
+  is_in_range(visit.patch, around) and visit.day == around.day and visit.time <= now
 }
 
 // A bee gets a visit only by flying to the patch, and a dance only by bringing that visit home.
-spec fn can_follow(before: Activity, after: Activity, now: Int) -> Bool {
+// Each flight takes its time, and she never drops a visit or cuts a dance short.
+spec fn can_follow(before: Activity, after: Activity, around: Surroundings, now: Int) -> Bool {
   before == after or match after {
-    :resting(_) => true
-    :flying_out(_, _) => before is :resting(_)
-    :flying_home(visit, _) => before is :flying_out(patch, arrival)
+    :resting(_) => match before {
+      :resting(_) => true
+      :flying_out(patch, _) => not patch.is_open(around.day, now)
+      :flying_home(_, _) => false
+      :dancing(dance) => dance.end <= now
+    }
+    :flying_out(patch, arrival) =>
+      before is :resting(_) and arrival >= now + around.hives.distance_to(patch.place)
+    :flying_home(visit, home_at) => before is :flying_out(patch, arrival)
       and visit.patch == patch
       and arrival <= visit.time == now
-    :dancing(dance) =>
-      before is :flying_home(visit, arrival) and dance.visit == visit and arrival <= now
+      and home_at >= now + around.hives.distance_to(patch.place)
+    :dancing(dance) => before is :flying_home(visit, arrival)
+      and dance.visit == visit
+      and arrival <= now == dance.runs[0].start
   }
 }
 
@@ -74,7 +87,9 @@ pub fn Colony.dance_of(self, bee: Size) -> read Dance? {
 
 pub fn Colony.advance(edit self) {
   claim @around == old @around and @now == old @now + tick
-  claim every bee in 0..forager_count { can_follow((old @foragers)[bee], @foragers[bee], @now) }
+  claim every bee in 0..forager_count {
+    can_follow((old @foragers)[bee], @foragers[bee], @around, @now)
+  }
 
   @now += tick
   for bee in 0..forager_count {
@@ -127,7 +142,14 @@ fn rest(from: Millis, edit rng: Rng) -> Activity { :resting(from + rng.below(max
 
 // Chooses the open patch that the fewest foragers are working, so that none is overlooked.
 fn choose_patch(foragers: [Activity], around: Surroundings, now: Millis, edit rng: Rng) -> Patch? {
-  claim if result is some(patch) { around.patches.has(patch) }
+  claim if result is some(patch) { is_in_range(patch, around) }
+
+  // She stays home only if there's nowhere to go.
+  claim if result is none {
+    every patch in around.patches {
+      not (is_in_range(patch, around) and patch.is_open(around.day, now))
+    }
+  }
 
   var choices = around.patches.filter(patch => {
     distance = around.hives.distance_to(patch.place)

@@ -38,6 +38,9 @@ pub type Dance {
 }
   claim @runs.size >= 4
   claim every run in @runs { run.start >= @visit.time }
+  // One run ends before the next starts, so each is danced at the time that it was planned for.
+  claim every i in 1..@runs.size { @runs[i - 1].start + @runs[i - 1].duration < @runs[i].start }
+  claim every run in @runs { run.start + run.duration < @end }
   claim every run in @runs {
     points_to(run, @hives.bearing_to(@visit.patch.place), @level)
   }
@@ -60,6 +63,7 @@ spec fn measures(run: Run, distance: Int, level: Level) -> Bool {
 pub fn Dance.new(visit: Visit, hives: Point, level: Level, start: Millis, edit rng: Rng) -> Dance {
   require start >= visit.time, hives.distance_to(visit.patch.place) >= min_dance_distance
   claim result.visit == visit and result.hives == hives and result.level == level
+  claim result.runs[0].start == start
 
   bearing = hives.bearing_to(visit.patch.place)
   distance = hives.distance_to(visit.patch.place)

@@ -1,62 +1,19 @@
-// Reads the map back from the screen, as a player would with a ruler and a protractor.
-import extra/tui
+// Reads the map back from the screen.
 import ./game { Game, down }
-import ./geometry { nearest, turn, turn_between }
+import ./geometry { turn_between }
 import ./levels { Level }
+import ./ruler { Reading, glyphs_of }
 import ./season { season_among }
 
 // On a terminal this large, a cell is about 50 m wide and 100 m high.
 const large = (200, 56)
 const within_a_cell = 120
 
-data Glyph { char: Char, color: Color, spot: Spot }
-
-// What's drawn between the header and the lines at the foot, from this column on.
-fn glyphs_of(frame: tui.Frame, first_column: Size) -> List<Glyph> {
-  var glyphs = List<Glyph>()
-  for row, runs in frame.runs() {
-    var column = 0
-    for run in runs {
-      for char in run.text.chars {
-        if column >= first_column and 1 <= row < frame.rows - 1 {
-          spot = Spot { x: F64(column * 2) + 0.5, y: F64(row * 4) + 1.5 }
-          glyphs.push(Glyph { char, color: run.style.color, spot })
-        }
-
-        column += 1
-      }
-    }
-  }
-
-  glyphs
-}
-
-// `scale` is in meters to the dot.
-data Reading { glyphs: List<Glyph>, hives: Point, center: Spot, scale: F64 }
-
-// The scale comes from the outer ring, which is 2 km from the hives.
 fn read_map(edit player: Game) -> Reading {
-  glyphs = glyphs_of(player.frame(), if player.app.season.phase is :daytime { 100 } else { 43 })
+  first_column = if player.app.season.phase is :daytime { 100 } else { 43 }
+  glyphs = glyphs_of(player.frame(), first_column, 200)
   center = glyphs.first_where(glyph => glyph.char == '⌂')?.spot else panic("there are no hives")
-  radii = glyphs
-    .filter(glyph => glyph.color == grid.color and glyph.is_dots())
-    .map(glyph => (glyph.spot.x - center.x).hypot(glyph.spot.y - center.y))
-    .sorted_by(radius => radius)
-  scale = 2000.0 / radii[radii.size * 2 / 3]
-  Reading { glyphs, hives: player.app.season.hives(), center, scale }
-}
-
-fn Glyph.is_dots(self) -> Bool { @char is '⠁'..='⣿' }
-
-fn Reading.places(self, is_wanted: fn(Glyph) -> Bool) -> List<Point> {
-  @glyphs.filter(glyph => is_wanted(glyph)).map(glyph => Point {
-    east: @hives.east + nearest((glyph.spot.x - @center.x) * @scale),
-    north: @hives.north - nearest((glyph.spot.y - @center.y) * @scale),
-  })
-}
-
-fn Reading.dots(self, color: Color) -> List<Point> {
-  @places(glyph => glyph.is_dots() and glyph.color == color)
+  Reading.by_rings(glyphs, grid.color, center, player.app.season.hives())
 }
 
 // Whether the symbol is at each of these places, and nowhere else.
@@ -64,13 +21,6 @@ fn Reading.shows(self, symbol: Char, places: [Point]) -> Bool {
   drawn = @places(glyph => glyph.char == symbol and glyph.spot.y > 6.0)  // The top row has a count.
   drawn.size == places.size
     and places.all(place => drawn.any(other => place.distance_to(other) <= within_a_cell))
-}
-
-// Whether there are some of these places over a kilometer out, and all of those lie this way.
-fn Reading.lie_toward(self, places: [Point], bearing: Int) -> Bool {
-  far = places.filter(place => @hives.distance_to(place) > 1000)
-  not far.is_empty()
-    and far.all(place => turn_between(turn(0, bearing), @hives.bearing_to(place)).abs() <= 4)
 }
 
 // The blue ring is as wide as a marker's reach, so its far side is that much beyond the place.
@@ -99,6 +49,10 @@ test "the compass has north at the top, and rings at 1 and 2 km" {
   map = read_map(edit player)
   for quarter, letter in "NESW".char_list() {
     expect map.lie_toward(map.places(glyph => glyph.char == letter), 90 * quarter)
+  }
+
+  for bearing in [30, 60, 120, 150, 210, 240, 300, 330] {
+    expect map.lie_toward(map.labels("{bearing}"), bearing)
   }
 
   radii = map.dots(grid.color).map(dot => origin.distance_to(dot))
@@ -152,6 +106,20 @@ test "dusk shows the find where it really is, and points to each choice" {
   }
 }
 
+test "a find stays on the map after it has faded" {
+  var player = game_on(:moor)
+  _ = player.press("dddddd ey\rey\rey\r")
+  expect player.app.season.day() == 4 and read_map(edit player).shows('✿', [clover.place])
+}
+
+test "the dusk map widens to take in a find that the hives have left behind" {
+  south = Patch { ..clover, place: at(0, -1250) }
+  var player = Game.playing(season_among(:moor, [south]), large)
+  _ = player.press("wwww {"d".repeat(12)}sss ey{down}\rey")
+  map = read_map(edit player)
+  expect map.hives == at(0, 2000) and map.shows('✿', [south.place])
+}
+
 test "dusk tells which way the bloom spreads" {
   (spread, name) = each((45, "north-east"), (180, "south"), (290, "west"))
   var player = game_on(:meadow, spread)
@@ -163,7 +131,7 @@ test "dusk tells which way the bloom spreads" {
 test "the last map has the found and the missed patches on the right sides of the route" {
   var player = game_on(:meadow)
   _ = player.press("dddddd ey{down}\rey")
-  glyphs = glyphs_of(player.frame(), 43)
+  glyphs = glyphs_of(player.frame(), 43, 200)
   spots = "12✿○".char_list().map(symbol => {
     glyphs.first_where(glyph => glyph.char == symbol)?.spot else panic("{symbol} is missing")
   })

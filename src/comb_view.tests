@@ -1,0 +1,151 @@
+// Reads the comb back from the screen. The claims stop at a dance's runs, and these are what the
+// player has to go by. On the dial, "north" is up and a meter is a millisecond.
+import ./dance { Dance }
+import ./daylight { hour }
+import ./flowers { Patch }
+import ./game { Game, half }
+import ./geometry { Point, nearest, origin, turn, turn_between }
+import ./levels { Level }
+import ./ruler { Reading, glyphs_of }
+import ./season { season_among }
+
+// On a terminal this large, a cell of the dial is about 30 ms wide and 60 ms high.
+const large = (320, 84)
+const within_a_cell = 45
+
+const borage = Patch { flower: :borage, place: Point { east: 1200, north: 1200 }, first_day: 1 }
+
+fn wait_until(edit player: Game, time: Millis) {
+  require time < daylight.dusk
+
+  while player.app.season.colony.now < time { player.app.tick() }
+}
+
+// Waits for the first forager to begin a dance, at this time or later.
+fn next_dance(edit player: Game, time: Millis) -> Dance {
+  for start in time..daylight.dusk by daylight.tick {
+    wait_until(edit player, start)
+    if player.app.season.colony.dance_of(0) is some(dance) and dance.runs[0].start == start {
+      return dance
+    }
+  }
+
+  panic("she didn't dance")
+}
+
+fn game_on(level: Level, size: (Int, Int) = large) -> Game {
+  Game.playing(season_among(level, [borage]), size)
+}
+
+fn read_dial(edit player: Game) -> Reading {
+  var center = Sketch.new(160, 80, :usual).center()
+  center.y += 4.0  // The header is above it.
+  Reading.by_rings(glyphs_of(player.frame(), 0, 160), dial.color, center, origin)
+}
+
+fn is_near_any(place: Point, others: [Point], distance: Int) -> Bool {
+  others.any(other => place.distance_to(other) <= distance)
+}
+
+test "the dial has the sun at the top, and its numbers go clockwise" {
+  var player = game_on(:valley)
+  _ = player.press("z\t")
+  comb = read_dial(edit player)
+  expect comb.lie_toward(comb.places(glyph => glyph.char == '☼'), 0)
+  for degrees in [30, 60, 90, 120, 150] {
+    expect comb.lie_toward(comb.labels("+{degrees}"), degrees)
+    expect comb.lie_toward(comb.labels("-{degrees}"), -degrees)
+  }
+}
+
+test "each run is chalked at its own angle and length, and timed" {
+  var player = game_on(each(Level.valley, Level.moor))
+  dance = next_dance(edit player, each(0, 5, 10) * hour)
+  _ = player.press("1")
+  wait_until(edit player, dance.end)
+  comb = read_dial(edit player)
+
+  // A small ring marks the end of each run.
+  tips = dance.runs.map(run => origin.toward(run.angle, run.duration))
+  rings = comb.dots(palette.color_of(:borage))
+  expect tips.all(tip => is_near_any(tip, rings, 50 + within_a_cell))
+  expect rings.all(dot => is_near_any(dot, tips, 50 + within_a_cell))
+
+  lines = dance.runs.flat_map(run => {
+    List.filled_by(51, step => origin.toward(run.angle, run.duration * step / 50))
+  })
+
+  chalked = comb.dots(chalk.color)
+  expect chalked.all(dot => is_near_any(dot, lines, within_a_cell))
+  expect lines.all(place => is_near_any(place, chalked + rings, 2 * within_a_cell))
+
+  stopwatch = player.screen().lines()[81].cut('s').0.words().filter_map(word => word.to_float())
+  expect stopwatch.size == dance.runs.size
+  for index, run in dance.runs {
+    expect (nearest(1000.0 * stopwatch[index]) - run.duration).abs() <= 50
+  }
+}
+
+fn middle_of(places: [Point]) -> Point {
+  Point {
+    east: places.sum(place => place.east) / places.size,
+    north: places.sum(place => place.north) / places.size,
+  }
+}
+
+// Finds the first forager as each of her runs begins and ends, and checks the way that she went.
+fn expect_her_runs(edit player: Game, dance: Dance, find_her: fn(Reading) -> Point) {
+  for run in dance.runs {
+    // She's in the middle of a waggle every 100 ms.
+    ends = [run.start.round_up(100), (run.end() - 100).round_up(100)].map(time => {
+      wait_until(edit player, time)
+      glyphs = glyphs_of(player.frame(), 0, 160)
+      find_her(Reading { glyphs, hives: origin, center: Spot { x: 0.0, y: 0.0 }, scale: 10.0 })
+    })
+
+    expect ends[0].distance_to(ends[1]) > 200
+    expect turn_between(run.angle, ends[0].bearing_to(ends[1])).abs() <= 5
+  }
+}
+
+test "a dancer who is followed walks each run while it lasts" {
+  var player = game_on(:valley)
+  dance = next_dance(edit player, 0)
+  _ = player.press("1")
+  expect_her_runs(edit player, dance, comb => middle_of(comb.dots(palette.cream)))
+}
+
+test "a dancer in the crowd walks her runs too, beside a number in her pollen's color" {
+  var player = game_on(:valley)
+  dance = next_dance(edit player, 0)
+  tags = glyphs_of(player.frame(), 0, 160).filter(glyph => glyph.char == '1')
+  expect tags[0].color == palette.color_of(:borage)
+
+  // She dances in the top left.
+  expect_her_runs(edit player, dance, comb => {
+    middle_of(comb.dots(palette.cream).filter(dot => dot.east < 1100 and dot.north > -1400))
+  })
+}
+
+test "a run is traced if it ends while she's being followed, and not before it ends" {
+  var player = game_on(:valley, (80, 24))
+  runs = next_dance(edit player, 0).runs
+  wait_until(edit player, runs[1].start + 500)
+  _ = player.press("1")
+  tracing = player.app.tracing else panic("she's dancing")
+  expect tracing.runs_seen(runs[1].end() - 1).is_empty()
+  expect tracing.runs_seen(runs[1].end()) == runs[1..2]
+  expect tracing.runs_seen(tracing.dance.end) == runs[1..]
+}
+
+test "chalk that was drawn as the clouds came over keeps its time, and doesn't give away the sun" {
+  var player = Game.playing(season_among(:moor, [Patch { ..borage, first_day: 0 }]))
+  dance = next_dance(edit player, 0)
+  last = dance.runs[dance.runs.size - 1]
+  expect dance.runs[0].start < hour < last.start
+
+  comb = half(player.press("1zzzz"), 0)
+  average = dance.runs.sum(run => run.start) / dance.runs.size
+  expect comb.contains("seen at") and not comb.contains("sun was")
+  expect comb.lines()[19].starts_with(clock_text(average))
+}

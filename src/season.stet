@@ -249,6 +249,12 @@ pub fn Season.start_next_day(edit self, destination: Marker?) {
 // The patches that no marker found, which are a secret until the season is over.
 pub fn Season.missed_patches(self) -> List<Patch> {
   claim @phase == :over or result.is_empty()
+  claim if @phase == :over {
+    every patch: Patch {
+      result.has(patch)
+        == (@colony.around.patches.has(patch) and not is_found_by(@markers.all, patch))
+    }
+  }
 
   if @phase is not :over { return [] }
   @colony.around.patches.filter(patch => not @markers.has_found(patch))

@@ -1,0 +1,79 @@
+import ./flowers { Patch }
+import ./game { Game, down, up }
+import ./season { season_among }
+
+const clover = Patch { flower: :clover, place: Point { east: 1100, north: 0 }, first_day: 1 }
+const borage = Patch { flower: :borage, place: Point { east: 0, north: -1500 }, first_day: 0 }
+
+// The lines on the left of the screen, with single spaces between their words.
+fn words_of(screen: Str) -> List<Text> {
+  screen.lines()[1..23].filter_map(line => {
+    var left = ""
+    for char in line.char_list().first_items(43) { left.push_char(char) }
+    if left.is_blank() { none } else { left.words().list().join(" ") }
+  })
+}
+
+// Two markers are by the clover, one falls short of the borage, and one is far from both.
+fn first_dusk() -> Game {
+  var player = Game.playing(season_among(:orchard, [clover, borage]))
+  _ = player.press("dddddd w sdddddd dddddd e")
+  player
+}
+
+test "dusk reports each marker, the harvest and what each move would give" {
+  var player = first_dusk()
+  expect player.screen().contains("honey 12 of 100 jars")
+  expect words_of(player.screen()) == [
+    "Dusk on day 1",
+    "✿ clover, just opening, 100 m off +10",
+    "✿ clover, found already 0",
+    "× nothing, but flowers are close 0",
+    "× nothing but grass 0",
+    "⌂ the hives gathered +2",
+    "New flowers are opening toward the north.",
+    "Where should the hives go? Your finds",
+    "would give tomorrow:",
+    "▸ stay here 4 jars",
+    "clover, 1.00 km east 18 jars",
+    "clover, 1.25 km east 17 jars",
+    "grass, 1.00 km south 1 jar",
+    "grass, 1.00 km west 0 jars",
+  ]
+}
+
+test "the hives go to the place whose line is picked out" {
+  (keys, line, east, north) = each(
+    ("", "stay here", 0, 0),
+    (down, "clover, 1.00 km east", 1000, 0),
+    (down + down, "clover, 1.25 km east", 1250, 0),
+    (up + up, "grass, 1.00 km south", 0, -1000),
+    (up, "grass, 1.00 km west", -1000, 0),
+    (up + down, "stay here", 0, 0),
+  )
+
+  var player = first_dusk()
+  screen = player.press(keys)
+  expect screen.count("▸") == 1 and screen.contains("▸ {line}")
+  _ = player.press("\r")
+  expect player.app.season.hives() == Point { east, north }
+}
+
+test "the verdict adds up the season, and exactly the goal is a good one" {
+  (east, harvest, total, title) =
+    each((1100, 28, 50, "A good season!"), (1200, 27, 49, "A lean season"))
+  lime = Patch { flower: :lime, place: Point { east, north: 0 }, first_day: 2 }
+  var player = Game.playing(season_among(:meadow, [clover, borage, lime]))
+  screen = player.press("dddddd{up}{up} ddddddw ey{down}\rey")
+  expect words_of(screen) == [
+    "Dusk on day 2",
+    "You placed no markers.",
+    "⌂ the hives gathered +{harvest}",
+    title,
+    "2 of 3 patches found 20",
+    "gathered on day 1 2",
+    "gathered on day 2 {harvest}",
+    "jars, for a goal of 50 {total}",
+    "Replay it with --seed 0",
+  ]
+}

@@ -65,6 +65,15 @@ pub fn App.start_season(edit self) {
 
 // A season counts only if it was finished, and a win suggests the next level.
 pub fn App.leave_season(edit self) {
+  claim every level: Level {
+    @best_honey.get(level)
+      == if old @season.phase == :over and level == old @season.level() {
+        max(old @best_honey.get(level) else 0, old @season.honey())
+      } else {
+        old @best_honey.get(level)
+      }
+  }
+
   if @season.phase is :over {
     edit best = @best_honey.get_or_insert(@season.level(), 0)
     best = max(best, @season.honey())

@@ -19,6 +19,14 @@ test "q quits, and the terminal is put back" {
   expect Stdout.out.contains("Clover Meadow")
 }
 
+test "--seed chooses the country" {
+  run_as_written()
+  Env.arguments = ["--seed", "987654321"]
+  Stdin.after(1s, "\rey\rey")
+  Stdin.after(2s, "qq")
+  expect main() == 0 and Stdout.out.contains("987654321")
+}
+
 test "Ctrl-C isn't a success" {
   run_as_written()
   Stdin.after(1s, "\x03")

@@ -1,5 +1,5 @@
 import extra/tui
-import ./game { Game, down, half, left, up }
+import ./game { Game, down, half, left, right, up }
 import ./geometry { Point, nearest, origin, turn, turn_between }
 import ./sketch { Spot }
 import ./levels { Level }
@@ -184,6 +184,41 @@ test "giving up returns to the menu with no score, and the next country is new" 
   expect game.patches() != patches
   _ = game.press("qyq")
   expect game.session.has_quit()
+}
+
+test "the bounds that the player is told are the level's own" {
+  level = each(Level.all)
+  var game = Game(level)
+  bounds = "err by up to {level.degrees}° and {level.percent}%"
+  expect game.screen().contains(bounds)
+  expect game.screen().contains("▲ {if level == :meadow { 3 } else { 4 }} left")
+
+  menu_words = half(game.press("qy"), 40).words().list().join(" ")
+  expect menu_words.contains("{level.days} days to gather {level.goal} jars. Runs {bounds}.")
+  expect menu_words.contains("within {level.reach} m")
+}
+
+test "each key moves the aim as far as the help says" {
+  (key, reading) = each(
+    (left, "357°, 1.00"),
+    (right, "3°, 1.00"),
+    (up, "0°, 1.05"),
+    (down, "0°, 0.95"),
+    ("a", "345°, 1.00"),
+    ("d", "15°, 1.00"),
+    ("w", "0°, 1.25"),
+    ("s", "0°, 0.75"),
+  )
+
+  var game = Game()
+  expect game.press(key).contains("aim {reading} km")
+}
+
+test "the seed that's shown at the end gives the same country again" {
+  var game = Game(:meadow, 41)
+  expect game.press("qy\rey\rey").contains("--seed 42")
+  expect game.patches() == Game(:meadow, 42).patches()
+  expect game.patches() == Season.new(:meadow, 42).colony.around.patches
 }
 
 test "the bees behind the menu never stop" {

@@ -7,8 +7,9 @@ import ./geometry { Point, origin, turn, turn_between }
 import ./levels { Level }
 import ./season { Season }
 
-// One who forgets the sun reads every dance as if it were still dawn.
-type Player = perfect | reader | forgets_sun | guesser
+// One who forgets the sun reads every dance as if it were still dawn. A veteran ignores the dances,
+// but has learned where patches tend to grow.
+type Player = perfect | reader | forgets_sun | guesser | veteran
 
 const seasons = 40
 
@@ -33,6 +34,7 @@ fn estimate(player: Player, dance: Dance, edit rng: Rng) -> Point {
 
 // Looks over the dancers each hour, and marks one place that doesn't seem to be marked yet.
 fn play_day(player: Player, edit game: Season, edit rng: Rng) {
+  if player is :veteran { mark_likely_places(edit game, edit rng) }
   while game.phase is :daytime and game.markers_left() > 0 {
     game.wait_an_hour()
     places = game.colony.foragers.filter_map(activity => {
@@ -45,6 +47,21 @@ fn play_day(player: Player, edit game: Season, edit rng: Rng) {
   }
 
   game.end_day()
+}
+
+// Spaces the markers around where the day's new patches are scattered.
+fn mark_likely_places(edit game: Season, edit rng: Rng) {
+  center = origin.toward(game.spread, 600 * (game.day() - 1))
+  (first, distance) = if game.day() == 1 { (rng.below(360), 1500) } else { (game.spread, 1100) }
+  count = game.markers_left()
+  for index in 0..count {
+    step = if game.day() == 1 { 360 * index / count } else { 180 * index / (count - 1) - 90 }
+    place = center.toward(turn(first, step), distance)
+    hives = game.hives()
+    _ = game.mark(
+      hives.toward(hives.bearing_to(place), min(hives.distance_to(place), flight_range))
+    )
+  }
 }
 
 fn seems_marked(game: Season, place: Point) -> Bool {
@@ -80,6 +97,10 @@ test "reading the dances wins three seasons in four" {
 
 test "guessing, or forgetting that the sun moves, wins at most one season in ten" {
   expect wins(each(Player.guesser, Player.forgets_sun), each(Level.all)) <= seasons / 10
+}
+
+test "knowing where patches tend to grow wins at most one season in five" {
+  expect wins(:veteran, each(Level.all)) <= seasons / 5
 }
 
 // Tries every move that the markers allow.

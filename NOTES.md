@@ -20,7 +20,7 @@ SPEC.md is a brief, so these were decided here.
 - Bees forage from 200 m to 2 km from the hives, and the aim covers the same range. They keep dancing for a patch that has been found.
 - A patch blooms for three days. Poppies close at 12:00, buckwheat at 13:00, and primroses open at 12:00, but a marker finds them at any hour.
 - A day has 3 markers on the first level and 4 on the others. They're checked in the order that they were placed, and each finds at most one patch.
-- A marker that misses by less than twice its reach is reported as close, and earns nothing.
+- A marker that misses, but is within twice its reach, is reported as close, and earns nothing.
 - The hives may move to any of today's markers, even a miss, or to an earlier find that will still be in bloom.
 - Each day a patch offers 8, 20 or 4 jars as it opens, blooms and fades. Hives get all of that at the patch, a quarter at 1 km and none at 2 km, whether or not it was found. Ending a day early doesn't reduce it.
 - Only the runs that end while a dancer is being followed are traced. Waiting an hour goes on following her.

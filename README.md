@@ -26,14 +26,24 @@ Gather the level's goal to win the season. There are four levels, each with wild
 | ?, q | help, leave |
 
 ## What's proved
-- A bee dances only for one of the country's patches, after she herself has flown to it that day, found it open and come home.
-- Every run is within the level's stated bounds of that patch's distance and bearing from the hives, by the sun at the moment that the run starts.
-- No patch rewards two markers.
-- When markers are checked, one finds a patch only if that's real, in bloom and within reach. One finds nothing only if every such patch has rewarded another marker.
-- The hives move only overnight, and only to a marker.
+- **Dances.** A bee dances only for one of the country's patches, 200 m to 2 km away, after she herself has flown to it that day, found it open and come home. A season keeps the same country and level from its first day to its last.
+- **Runs.** Every run is within the level's bounds of that patch's distance and bearing from the hives, by the sun at the moment that the run starts. The sun turns 15° an hour, a whole degree at a time. The chalk is always of one of today's dances.
+- **Markers.** While the day has markers left, one goes where it's aimed, from where the hives stand that day. At dusk it's judged, once, by the season's own patches and the level's reach:
+  - It finds the nearest blooming patch within reach that no earlier marker has found, if there is one. No patch rewards two markers.
+  - "Found already" names a patch within reach, and means that earlier markers found all of those.
+  - "Close" means that none is within reach and one is within twice that. "Grass" means that none is.
+- **Hives.** They move only overnight, and only to the marker that was chosen: one of that day's, or an earlier find that will still be in bloom.
+- **Honey.** It's 10 jars for each find, and one harvest a day from where the hives stood. A forecast counts only finds, and never promises more than the hives will get. Exactly the goal is enough to win.
+- **The map.** By day and at dusk, its drawing depends on no patch but those that markers found. The whole country is drawn only when the season is over.
+
+The proofs stop at the game's state and the map's drawing, short of the keys and the screen. They take the trigonometry and the levels' numbers as they are, and they don't rule out a crash.
+
+## What's checked as it runs
+The next day starts only in the evening, and only at a marker that exists. The program would panic before it broke that.
 
 ## What's only tested
-- The trigonometry that gives a bearing, the sun's path between dawn, noon and dusk, and the hours when flowers are open. The proofs take these as they are.
-- That the bees do dance for every patch in range, and how honey is added up.
-- Everything on the screen, including that the map gives away no patch. One test finds patches from nothing but the drawn screen.
-- That the goals are fair. Simulated players who read the dances usually win, and those who guess or forget the sun seldom do.
+- The trigonometry. A bearing is tried for every place in the bees' range, and the place that an aim stands for on generated cases.
+- That the bees do dance for every patch in range, on every day of a season.
+- The keys, and everything on the screen. Tests measure where the chalk, the dancers, the sun, the aim, the markers and the finds are drawn, read the reports, and find patches from nothing but the screen.
+- That the rest of the evening's screen gives away no patch. The honey, the word "close" and the way that the bloom spreads are meant as hints.
+- That the goals are fair. Simulated players who read the dances win at least three seasons in four, and those who guess or forget the sun at most one in ten. One who guesses, but knows where patches tend to grow, wins at most one in five.

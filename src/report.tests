@@ -77,3 +77,12 @@ test "the verdict adds up the season, and exactly the goal is a good one" {
     "Replay it with --seed 0",
   ]
 }
+
+test "hives that have outrun the bloom are told that the new flowers are behind them" {
+  var player = Game(:moor, 39)
+  screen = player.press("dwww ey{down}\rey")
+  hives = player.app.season.hives()
+  opening = player.patches().filter(patch => patch.first_day == 3)
+  expect opening.size == 3 and opening.all(patch => patch.place.north < hives.north)
+  expect words_of(screen).join(" ").cut_text("Where should").0.contains("south")
+}

@@ -1,6 +1,6 @@
 // Reads the map back from the screen.
 import ./game { Game, down }
-import ./geometry { turn_between }
+import ./geometry { Angle, compass_name, turn, turn_between }
 import ./levels { Level }
 import ./ruler { Reading, glyphs_of }
 import ./season { season_among }
@@ -126,6 +126,38 @@ test "dusk tells which way the bloom spreads" {
   expect player.press("ey").contains(" {name}.")
   map = read_map(edit player)
   expect map.lie_toward(map.dots(palette.cream), spread)
+}
+
+type Flight = Int where 200 <= it <= 2000
+
+test "wherever the hives have gone, dusk's line and words lead to tomorrow's new patches" (
+  level: Level,
+  seed: u64,
+  moves: [(Angle, Flight); 3],
+) {
+  var played = Season.new(level, seed)
+  for (bearing, distance) in moves[..level.days - 1] {
+    hives = played.hives()
+    _ = played.mark(hives.toward(bearing, distance))
+    played.end_day()
+
+    var player = Game.playing(copy played, large)
+    line = [hives] + read_map(edit player).dots(palette.cream)
+    opening = player.patches().filter(patch => patch.first_day == played.day() + 1)
+
+    // From somewhere on the line, the bees could reach them all.
+    expect line.any(stop => opening.all(patch => stop.distance_to(patch.place) <= 2000))
+
+    // The words name the way that the line goes, if it's long enough to measure.
+    end = line.max_by(stop => hives.distance_to(stop)) else panic("it starts at the hives")
+    if hives.distance_to(end) > 1000 {
+      expect [-8, 0, 8].any(slip => {
+        player.screen().contains(" {compass_name(turn(hives.bearing_to(end), slip))}.")
+      })
+    }
+
+    played.start_next_day(played.todays_markers()[0])
+  }
 }
 
 test "the last map has the found and the missed patches on the right sides of the route" {

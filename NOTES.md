@@ -6,6 +6,7 @@ SPEC.md is a brief, so these were decided here.
 - **What is "the time of the dance", when the sun moves during it?** Each waggle run uses the sun at the moment that the run starts.
 - **Does the player ever see the flowers?** A patch appears on the map at dusk if a marker found it. The others appear only when the season is over.
 - **Which patch does a marker find, if two are within its reach?** The nearer of those that nobody has found. The other is left for a later marker.
+- **How much is the player told about tomorrow's flowers?** Dusk gives the distance and direction, from the hives, of a spot that every new patch will open within 1.3 km of. The spot moves 600 m a day in a straight line.
 
 ## Rules that must always hold
 1. A bee dances only for a real patch that she has visited, while its flowers were open.

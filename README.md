@@ -12,7 +12,7 @@ It needs a UTF-8 terminal of at least 80 by 24, with a font that has braille. A 
 - **Angle.** Up on the comb means toward the sun. With the sun at 120°, a run at +30 points to 150°. The sun turns 15° an hour, and a day takes about five minutes.
 - **Time.** Each second of waggling is a kilometer.
 - **Runs.** Each is a little off, so take their middle. A bee makes 6 for a patch that's opening, 9 for one in full bloom, and 4 for one that's fading.
-- **Dusk.** The first marker on each patch earns 10 jars of honey. Then move the hives to a marker, or stay. They gather most beside a full bloom, and new patches open farther off each day.
+- **Dusk.** The first marker on each patch earns 10 jars of honey. Then move the hives to a marker, or stay. They gather most beside a full bloom, and the beekeeper says roughly where tomorrow's new patches will open.
 
 Gather the level's goal to win the season. There are four levels, each with wilder dancers and less help than the last.
 
@@ -45,5 +45,5 @@ The next day starts only in the evening, and only at a marker that exists. The p
 - The trigonometry. A bearing is tried for every place in the bees' range, and the place that an aim stands for on generated cases.
 - That the bees do dance for every patch in range, on every day of a season.
 - The keys, and everything on the screen. Tests measure where the chalk, the dancers, the sun, the aim, the markers and the finds are drawn, read the reports, and find patches from nothing but the screen.
-- That the rest of the evening's screen gives away no patch. The honey, the word "close" and the way that the bloom spreads are meant as hints.
+- That the rest of the evening's screen gives away no patch. The honey, the word "close" and the spot that new flowers will open around are meant as hints.
 - That the goals are fair. Simulated players who read the dances win at least three seasons in four, and those who guess or forget the sun at most one in ten. One who guesses, but knows where patches tend to grow, wins at most one in five.

@@ -1,6 +1,6 @@
 // Simulated players, who check that the levels' goals reward reading the dances.
 import random { Rng }
-import ./country { flight_range }
+import ./country { bloom_center, flight_range }
 import ./dance { Dance }
 import ./daylight { sun_at }
 import ./geometry { Point, origin, turn, turn_between }
@@ -51,7 +51,7 @@ fn play_day(player: Player, edit game: Season, edit rng: Rng) {
 
 // Spaces the markers around where the day's new patches are scattered.
 fn mark_likely_places(edit game: Season, edit rng: Rng) {
-  center = origin.toward(game.spread, 600 * (game.day() - 1))
+  center = bloom_center(game.spread, game.day())
   (first, distance) = if game.day() == 1 { (rng.below(360), 1500) } else { (game.spread, 1100) }
   count = game.markers_left()
   for index in 0..count {
@@ -72,8 +72,7 @@ fn seems_marked(game: Season, place: Point) -> Bool {
 
 // Weighs tomorrow's known honey against keeping up with the bloom, as the beekeeper advises.
 fn appeal(game: Season, place: Point) -> Int {
-  ahead = origin.toward(game.spread, 600 * game.day())
-  game.forecast(place) - place.distance_to(ahead) / 70
+  game.forecast(place) - place.distance_to(game.next_bloom()) / 70
 }
 
 fn played(player: Player, level: Level, seed: u64) -> Season {

@@ -14,7 +14,7 @@ const min_scatter = 600
 const max_scatter = 1800
 
 // Later patches lie closer in, since the hives will have moved off to one side.
-const max_later_scatter = 1300
+pub const max_later_scatter = 1300
 
 // A patch goes in the roomiest of this many places, which keeps patches apart.
 const candidates = 8
@@ -24,6 +24,11 @@ const early_patches = 2
 
 // The bloom moves across the country toward `spread`.
 pub data Country { patches: List<Patch>, spread: Angle }
+
+// The point that a day's new patches are scattered around.
+pub fn bloom_center(spread: Angle, day: Day) -> Point {
+  origin.toward(spread, daily_spread * max(day - 1, 0))
+}
 
 pub fn Country.new(level: Level, edit rng: Rng) -> Country {
   var country = Country { patches: [], spread: rng.below(360) }
@@ -46,7 +51,7 @@ pub fn Country.new(level: Level, edit rng: Rng) -> Country {
 
 // Chooses a place within `arc` degrees of the way that the bloom spreads.
 fn Country.roomy_place(self, day: Day, arc: Angle, edit rng: Rng) -> Point {
-  center = origin.toward(@spread, daily_spread * max(day - 1, 0))
+  center = bloom_center(@spread, day)
   scatter = if day <= 1 { max_scatter } else { max_later_scatter }
   places = List.filled_by(candidates, _ => {
     center.toward(turn(@spread, rng.between(-arc, arc)), rng.between(min_scatter, scatter))

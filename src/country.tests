@@ -18,6 +18,13 @@ test "new patches open every day" (level: Level, seed: u64) {
   }
 }
 
+test "later patches open within 1.3 km of the spot that dusk names" (level: Level, seed: u64) {
+  land = country_for(level, seed)
+  for patch in land.patches.filter(patch => patch.first_day > 1) {
+    expect bloom_center(land.spread, patch.first_day).distance_to(patch.place) <= 1300
+  }
+}
+
 test "a seed decides the country" {
   expect country_for(:moor, 1) == country_for(:moor, 1)
   expect country_for(:moor, 1) != country_for(:moor, 2)

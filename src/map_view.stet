@@ -48,15 +48,15 @@ pub fn draw_by_day(edit sketch: Sketch, season: Season, aim: Aim) {
   sketch.write(sketch.columns - left.char_count() - 1, 0, left, caption)
 }
 
-// Points to where the hives would go.
+// Points to where the hives would go, and to where tomorrow's new flowers will be.
 pub fn draw_at_dusk(edit sketch: Sketch, season: Season, chosen: Point) {
-  places = season.destinations().map(marker => marker.place)
+  places = season.destinations().map(marker => marker.place) + [season.next_bloom()]
   map = Projection(sketch, season.hives(), span_for(places, season.hives()))
   draw_compass(edit sketch, map)
   draw_pointer(edit sketch, map, season.level().reach, chosen)
 
-  ahead = map.center.toward(F64(season.spread), sketch.radius() - 1.0)
-  sketch.line(map.center, ahead, Ink { color: palette.cream, layer: 3 }, spacing: 3.0)
+  bloom = map.spot(season.next_bloom())
+  sketch.line(map.center, bloom, Ink { color: palette.cream, layer: 3 }, spacing: 2.0)
   sketch.write(1, sketch.rows - 1, "··· toward new flowers", caption)
 
   draw_markers(edit sketch, map, season.markers.all, season.day())

@@ -120,12 +120,18 @@ test "the dusk map widens to take in a find that the hives have left behind" {
   expect map.hives == at(0, 2000) and map.shows('✿', [south.place])
 }
 
-test "dusk tells which way the bloom spreads" {
+test "hives that stay put see the bloom move away, by 600 m a day" {
   (spread, name) = each((45, "north-east"), (180, "south"), (290, "west"))
-  var player = game_on(:meadow, spread)
-  expect player.press("ey").contains(" {name}.")
+  var player = game_on(:moor, spread)
+  for distance in ["0.60", "1.20", "1.80"] {
+    expect player.press("\rey").contains("{distance} km {name}.")
+  }
+
   map = read_map(edit player)
-  expect map.lie_toward(map.dots(palette.cream), spread)
+  line = map.dots(palette.cream)
+  expect map.lie_toward(line, spread)
+  expect line.map(dot => origin.distance_to(dot)).max() is some(length)
+    and (length - 1800).abs() <= within_a_cell
 }
 
 type Flight = Int where 200 <= it <= 2000

@@ -1,6 +1,7 @@
 // The beekeeper's words at dusk, and at the end of the season.
 import extra/term_ui as ui
 import extra/tui { Style }
+import ./country { max_later_scatter }
 import ./geometry { Point, compass_name }
 import ./map_view { kilometers }
 import ./markers { Marker, finders_reward }
@@ -36,8 +37,9 @@ fn marker_result(marker: Marker) {
 // The first choice is to stay, and the rest are the season's destinations.
 pub fn choices(season: Season, chosen: Size) {
   ui.text(
-    "New flowers are opening toward the {compass_name(season.spread)}. Where should the hives go? "
-      + "Your finds would give tomorrow:",
+    "New flowers will open within {kilometers(max_later_scatter)} of a spot "
+      + "{way_to(season.hives(), season.next_bloom())}. "
+      + "Where should the hives go? Your finds would give tomorrow:",
     style: plain,
   )
 
@@ -53,8 +55,11 @@ fn destination_name(hives: Point, marker: Marker) -> Text {
     :near_miss | :bare | :unchecked => "grass"
   }
 
-  way = compass_name(hives.bearing_to(marker.place))
-  "{what}, {kilometers(hives.distance_to(marker.place))} {way}"
+  "{what}, {way_to(hives, marker.place)}"
+}
+
+fn way_to(hives: Point, place: Point) -> Text {
+  "{kilometers(hives.distance_to(place))} {compass_name(hives.bearing_to(place))}"
 }
 
 fn choice(season: Season, name: Str, place: Point, is_chosen: Bool) {

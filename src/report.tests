@@ -31,9 +31,9 @@ test "dusk reports each marker, the harvest and what each move would give" {
     "× nothing, but flowers are close 0",
     "× nothing but grass 0",
     "⌂ the hives gathered +2",
-    "New flowers are opening toward the north.",
-    "Where should the hives go? Your finds",
-    "would give tomorrow:",
+    "New flowers will open within 1.30 km of a",
+    "spot 0.60 km north. Where should the",
+    "hives go? Your finds would give tomorrow:",
     "▸ stay here 4 jars",
     "clover, 1.00 km east 18 jars",
     "clover, 1.25 km east 17 jars",

@@ -1,7 +1,7 @@
 // One level, played through: days of marking, the honey each dusk, and the move overnight.
 import random { Rng }
 import ./colony { Colony, Surroundings }
-import ./country { Country, flight_range }
+import ./country { Country, bloom_center, flight_range }
 import ./daylight { dusk, hour, tick }
 import ./flowers { Day, Patch }
 import ./geometry { Angle, Point, origin }
@@ -217,6 +217,10 @@ pub fn Season.destinations(self) -> List<Marker> {
       or (marker.outcome is :found(patch) and patch.bloom_on(@day() + 1) is not none)
   })
 }
+
+// The point that tomorrow's new patches will open around. Hives can get ahead of it or off to one
+// side, so it needn't lie toward `spread` from them.
+pub fn Season.next_bloom(self) -> Point { bloom_center(@spread, @day() + 1) }
 
 // The jars that hives at this place would gather tomorrow, from just the patches that were found.
 pub fn Season.forecast(self, place: Point) -> Int {

@@ -189,3 +189,30 @@ test "the last map has the found and the missed patches on the right sides of th
     expect drawn.size == 2 and drawn[0].distance_to(place) <= within_a_cell
   }
 }
+
+// How many of this symbol are on the map, apart from the legend.
+fn count_drawn(edit player: Game, symbol: Char) -> Size {
+  frame = player.frame()
+  first_column = if player.app.season.phase is :daytime { frame.columns / 2 } else { 43 }
+  glyphs_of(frame, first_column, frame.columns).count(glyph => {
+    glyph.char == symbol and glyph.spot.y < F64(4 * (frame.rows - 2))
+  })
+}
+
+test "a find isn't hidden by its neighbor's name" {
+  var player = Game(:meadow, 176)
+  for patch in player.patches()[..4].filter(patch => patch.flower is :borage | :lavender) {
+    player.mark(patch.place)
+  }
+
+  expect player.press("ey").count("+10") == 2
+  expect count_drawn(edit player, '✿') == 2
+}
+
+test "a patch that opens where a marker once missed isn't drawn as a miss" {
+  (keys, symbol) = each(("dddddd ey", '✿'), ("ey", '○'))
+  late = Patch { flower: :clover, place: at(1000, 0), first_day: 2 }
+  var player = Game.playing(season_among(:meadow, [late]))
+  _ = player.press("dddddd ey\r{keys}")
+  expect count_drawn(edit player, symbol) == 1
+}

@@ -216,3 +216,35 @@ test "a patch that opens where a marker once missed isn't drawn as a miss" {
   _ = player.press("dddddd ey\r{keys}")
   expect count_drawn(edit player, symbol) == 1
 }
+
+// Two patches this far apart never share a cell.
+type Gap = Int where 400 <= it <= 700
+type Slip = Int where 0 <= it <= 300
+
+test "the smallest map shows every patch that it should, however crowded it is" (
+  bearings: [Angle; 3],
+  gap: Gap,
+  slip: Slip,
+  finds: [Bool; 2],
+) {
+  first = Patch { flower: :buckwheat, place: origin.toward(bearings[0], 1400), first_day: 2 }
+  second = Patch { flower: :lavender, place: first.place.toward(bearings[1], gap), first_day: 2 }
+  found = finds.count(is_found => is_found)
+
+  // A marker misses beside each of them, on the day before they open.
+  var played = season_among(:moor, [first, second])
+  for patch in [first, second] { _ = played.mark(patch.place.toward(bearings[2], slip)) }
+  played.end_day()
+  played.start_next_day(none)
+  for index, patch in [first, second] {
+    if finds[index] { _ = played.mark(patch.place) }
+  }
+
+  var player = Game.playing(played)
+  for keys in ["ey", "\r", "ey", "\r", "ey"] {
+    _ = player.press(keys)
+    expect count_drawn(edit player, '✿') == found
+  }
+
+  expect count_drawn(edit player, '○') == 2 - found
+}

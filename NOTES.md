@@ -24,6 +24,7 @@ SPEC.md is a brief, so these were decided here.
 - A marker that misses, but is within twice its reach, is reported as close, and earns nothing.
 - The hives may move to any of today's markers, even a miss, or to an earlier find that will still be in bloom.
 - Each day a patch offers 8, 20 or 4 jars as it opens, blooms and fades. Hives get all of that at the patch, a quarter at 1 km and none at 2 km, whether or not it was found. Ending a day early doesn't reduce it.
+- Where two things share a cell of the map, it shows the first of these: the hives, today's marker, a patch, a miss, a flower's name.
 - Only the runs that end while a dancer is being followed are traced. Waiting an hour goes on following her.
 - The first two levels show where the aim falls on the comb's dial. If there's chalk, that goes by the sun that it was drawn under.
 - On the last level, clouds hide the sun from the player for two hours in three.

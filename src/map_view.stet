@@ -76,12 +76,11 @@ pub fn draw_revealed(edit sketch: Sketch, season: Season) {
 
   map = Projection(sketch, middle, span_for(places, middle))
   sketch.shade(_ => paper)
+  draw_misses(edit sketch, map, season.markers.all)
   for patch in season.missed_patches() { draw_patch(edit sketch, map, patch, "○") }
   for marker in season.markers.all {
     if marker.outcome is :found(patch) { draw_patch(edit sketch, map, patch, "✿") }
   }
-
-  draw_stakes(edit sketch, map, season.markers.all)
 
   var last_stop = map.spot(origin)
   for index, harvest in season.harvests {
@@ -124,32 +123,37 @@ fn draw_pointer(edit sketch: Sketch, map: Projection, reach: Meters, place: Poin
   sketch.ring(map.spot(place), F64(reach) * map.scale, ink)
 }
 
+// A later label covers an earlier one, so what the player can least do without is drawn last.
 fn draw_markers(edit sketch: Sketch, map: Projection, markers: [Marker], day: Day) {
-  for marker in markers {
-    :found(patch) = marker.outcome else continue
-    spot = map.spot(patch.place)
-    if patch.bloom_on(day) is none {
-      sketch.label(spot, "✿", faint)
-      continue
-    }
-
-    // The name goes on the far side from the hives, which are often right beside it.
-    beyond = spot.toward(if spot.y < map.center.y { 0.0 } else { 180.0 }, 4.0)
-    sketch.label(beyond, patch.flower.name, Style { color: palette.color_of(patch.flower) })
-    draw_patch(edit sketch, map, patch, "✿")
+  finds = markers.filter_map(marker => if marker.outcome is :found(patch) { patch } else { none })
+  for patch in finds {
+    if patch.bloom_on(day) is not none { draw_name(edit sketch, map, patch) }
   }
 
-  draw_stakes(edit sketch, map, markers)
+  draw_misses(edit sketch, map, markers)
+  for patch in finds {
+    if patch.bloom_on(day) is none {
+      sketch.label(map.spot(patch.place), "✿", faint)
+    } else {
+      draw_patch(edit sketch, map, patch, "✿")
+    }
+  }
+
+  for marker in markers {
+    if marker.outcome is :unchecked { sketch.label(map.spot(marker.place), "▲", caption) }
+  }
 }
 
-// The markers that aren't on a patch, as far as the player knows.
-fn draw_stakes(edit sketch: Sketch, map: Projection, markers: [Marker]) {
+// The name goes on the far side from the hives, which are often right beside it.
+fn draw_name(edit sketch: Sketch, map: Projection, patch: Patch) {
+  spot = map.spot(patch.place)
+  beyond = spot.toward(if spot.y < map.center.y { 0.0 } else { 180.0 }, 4.0)
+  sketch.label(beyond, patch.flower.name, Style { color: palette.color_of(patch.flower) })
+}
+
+fn draw_misses(edit sketch: Sketch, map: Projection, markers: [Marker]) {
   for marker in markers {
-    match marker.outcome {
-      :unchecked => sketch.label(map.spot(marker.place), "▲", caption)
-      :near_miss | :bare => sketch.label(map.spot(marker.place), "×", faint)
-      :found(_) | :already_found(_) => {}
-    }
+    if marker.outcome is :near_miss | :bare { sketch.label(map.spot(marker.place), "×", faint) }
   }
 }
 

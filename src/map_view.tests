@@ -217,6 +217,12 @@ test "a patch that opens where a marker once missed isn't drawn as a miss" {
   expect count_drawn(edit player, symbol) == 1
 }
 
+test "today's marker shows even on top of an earlier find" {
+  var player = Game.playing(season_among(:meadow, [Patch { ..clover, place: at(1000, 0) }]))
+  _ = player.press("dddddd ey\rdddddd ")
+  expect count_drawn(edit player, '▲') == 2  // One is in the count of those that are left.
+}
+
 // Two patches this far apart never share a cell.
 type Gap = Int where 400 <= it <= 700
 type Slip = Int where 0 <= it <= 300

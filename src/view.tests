@@ -221,6 +221,11 @@ test "the seed that's shown at the end gives the same country again" {
   expect game.patches() == Season.new(:meadow, 42).colony.around.patches
 }
 
+test "the longest seed is shown in full" {
+  var game = Game(:meadow, 18446744073709551615)
+  expect game.press("ey\rey").contains("18446744073709551615")
+}
+
 test "the bees behind the menu never stop" {
   var app = App.new(1)
   for _ in 0..2 * daylight.dusk / tick { app.tick() }

@@ -244,7 +244,7 @@ fn season_end(edit app: App) {
   ui.row(height: :fill, () => {
     report_half(app.season, () => {
       report.verdict(app.season)
-      ui.label("Replay it with --seed {app.seed}", style: quiet)
+      ui.text("Replay it with --seed {app.seed}", style: quiet)
     })
 
     pane((edit sketch) => map_view.draw_revealed(edit sketch, app.season))

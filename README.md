@@ -28,7 +28,7 @@ Gather the level's goal to win the season. There are four levels, each with wild
 ## What's proved
 - **Dances.** A bee dances only for one of the country's patches, 200 m to 2 km away, after she herself has flown to it that day, found it open and come home. A season keeps the same country and level from its first day to its last.
 - **Runs.** Every run is within the level's bounds of that patch's distance and bearing from the hives, by the sun at the moment that the run starts. The sun turns 15° an hour, a whole degree at a time. The chalk is never left over from an earlier day.
-- **Markers.** While the day has markers left, one goes where it's aimed, from where the hives stand that day. At dusk it's judged, once, by the season's own patches and the level's reach:
+- **Markers.** While the day has markers left, one goes where it's aimed, from where the hives stand that day. It stays there unless you take it back, which removes just the day's latest. At dusk it's judged, once, by the season's own patches and the level's reach:
   - It finds the nearest blooming patch within reach that no earlier marker has found, if there is one. No patch rewards two markers.
   - "Found already" names a patch within reach, and means that earlier markers found all of those.
   - "Close" means that none is within reach and one is within twice that. "Grass" means that none is.

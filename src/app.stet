@@ -37,6 +37,14 @@ pub type App {
   claim every method except [start_season, leave_season, start_next_day] {
     @is_in_menu or @season.hives() == old @season.hives()
   }
+  // A marker stays where it was put, unless the player takes it back.
+  claim every method except [start_season, leave_season, place_marker, take_back_marker] {
+    @is_in_menu
+      or (@season.markers.all.size == old @season.markers.all.size
+        and every i, marker in old @season.markers.all {
+          @season.markers.all[i].place == marker.place
+        })
+  }
   // The chalk is always of one of today's dances, so it points from where the hives are now.
   claim if not @is_in_menu and @tracing is some(chalk) {
     is_real(:dancing(chalk.dance), @season.colony.around, @season.colony.now)
@@ -144,7 +152,18 @@ pub fn App.place_marker(edit self) {
   _ = @season.mark(@aim.place(@season.hives()))
 }
 
-pub fn App.take_back_marker(edit self) { _ = @season.take_back_marker() }
+pub fn App.take_back_marker(edit self) {
+  // It takes the latest of today's markers, and no other.
+  spec before = old @season.markers.all
+  claim @season.markers.all
+    == if before.any(marker => marker.outcome is :unchecked) {
+      before[..before.size - 1]
+    } else {
+      before
+    }
+
+  _ = @season.take_back_marker()
+}
 
 pub fn App.end_day(edit self) {
   @popup = none

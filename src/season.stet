@@ -139,7 +139,14 @@ pub fn Season.mark(edit self, place: Point) -> Bool {
   true
 }
 
-pub fn Season.take_back_marker(edit self) -> Bool { @markers.take_back() }
+// Returns false if the day is over, or has no markers.
+pub fn Season.take_back_marker(edit self) -> Bool {
+  claim result == (old @markers.all).any(marker => marker.outcome is :unchecked)
+  claim @markers.all
+    == if result { (old @markers.all)[..old @markers.all.size - 1] } else { old @markers.all }
+
+  @markers.take_back()
+}
 
 pub fn Season.advance(edit self) {
   claim if old @phase == :daytime {

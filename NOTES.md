@@ -5,8 +5,9 @@ SPEC.md is a brief, so these were decided here.
 - **Do the marks move the hives by themselves?** No. At dusk the player chooses among the marks, or stays. The hives travel together on one wagon, and can go nowhere but to a mark.
 - **What is "the time of the dance", when the sun moves during it?** Each waggle run uses the sun at the moment that the run starts.
 - **Does the player ever see the flowers?** A patch appears on the map at dusk if a marker found it. The others appear only when the season is over.
-- **Which patch does a marker find, if two are within its reach?** The nearer of those that nobody has found. The other is left for a later marker.
+- **Which patch does a marker find, if two are within its reach?** The nearer of those that nobody has found. The other is left for a later marker. So two markers can earn 10 jars in one order and 20 in the other. Pairing them with patches for the most finds would avoid that.
 - **How much is the player told about tomorrow's flowers?** Dusk gives the distance and direction, from the hives, of a spot that every new patch will open within 1.3 km of. The spot moves 600 m a day in a straight line.
+- **How often may guessing win?** Seldom, but not never. A player who ignores the dances, and knows where patches tend to grow, wins about one season in eleven on the first two levels, and one in seventy on the others. Higher goals would cut that, and be harder on beginners.
 
 ## Rules that must always hold
 1. A bee dances only for a real patch that she has visited, while its flowers were open.
@@ -15,7 +16,7 @@ SPEC.md is a brief, so these were decided here.
 4. A marker on a blooming patch that nobody has found is rewarded, and a marker on bare ground never is.
 5. The hives move only overnight, and only to a place that I marked.
 6. The map shows no patch that I haven't found, until the season is over.
-7. Reading the dances wins a season, and guessing doesn't.
+7. Reading the dances wins a season, and guessing seldom does.
 
 ## Other rules
 - Bees forage from 200 m to 2 km from the hives, and the aim covers the same range. They keep dancing for a patch that has been found.

@@ -34,7 +34,7 @@ Gather the level's goal to win the season. There are four levels, each with wild
   - "Close" means that none is within reach and one is within twice that. "Grass" means that none is.
 - **Hives.** They move only overnight, and only to the marker that was chosen: one of that day's, or an earlier find that will still be in bloom.
 - **Honey.** It's 10 jars for each find, and one harvest a day from where the hives stood. A forecast counts only finds, and never promises more than the hives will get. Exactly the goal is enough to win.
-- **The map.** By day and at dusk, its drawing depends on no patch but those that markers found. The whole country is drawn only when the season is over.
+- **The map.** By day and at dusk, its drawing tells nothing about the patches beyond your markers' results and the spot that new flowers will open around. The whole country is drawn only when the season is over.
 
 The proofs stop at the game's state and the map's drawing, short of the keys and the screen. They take the trigonometry and the levels' numbers as they are, and they don't rule out a crash.
 
@@ -43,6 +43,7 @@ The next day starts only in the evening, and only at a marker that exists. The p
 
 ## What's only tested
 - The trigonometry. A bearing is tried for every place in the bees' range, and the place that an aim stands for on generated cases.
+- That new flowers do open within 1.3 km of the spot that dusk points to, wherever the hives are.
 - That the bees do dance for every patch in range, on every day of a season.
 - The keys, and everything on the screen. Tests measure where the chalk, the dancers, the sun, the aim, the markers and the finds are drawn, read the reports, and find patches from nothing but the screen.
 - That the rest of the evening's screen gives away no patch. The honey, the word "close" and the spot that new flowers will open around are meant as hints.

@@ -80,7 +80,9 @@ fn played(player: Player, level: Level, seed: u64) -> Season {
   loop {
     play_day(player, edit game, edit rng)
     if game.phase is :over { return game }
-    game.start_next_day(game.destinations().max_by(marker => appeal(game, marker.place)))
+    staying = appeal(game, game.hives())
+    moves = game.destinations().filter(marker => appeal(game, marker.place) >= staying)
+    game.start_next_day(moves.max_by(marker => appeal(game, marker.place)))
   }
 }
 
@@ -102,14 +104,14 @@ test "knowing where patches tend to grow wins at most one season in five" {
   expect wins(:veteran, each(Level.all)) <= seasons / 5
 }
 
-// Tries every move that the markers allow.
+// Tries every move that the markers allow, and staying.
 fn can_win(take game: Season, edit rng: Rng) -> Bool {
   play_day(:perfect, edit game, edit rng)
   if game.phase is :over { return game.has_met_goal() }
 
-  game.destinations().any(marker => {
+  (game.destinations().map(marker => some(marker)) + [none]).any(destination => {
     var next = copy game
-    next.start_next_day(marker)
+    next.start_next_day(destination)
     can_win(next, edit rng)
   })
 }

@@ -1,5 +1,5 @@
 import ./flowers { Patch }
-import ./game { Game, down, up }
+import ./game { Game, down, right, up }
 import ./season { season_among }
 
 const clover = Patch { flower: :clover, place: Point { east: 1100, north: 0 }, first_day: 1 }
@@ -85,4 +85,13 @@ test "hives that have outrun the bloom are told that the new flowers are behind 
   opening = player.patches().filter(patch => patch.first_day == 3)
   expect opening.size == 3 and opening.all(patch => patch.place.north < hives.north)
   expect words_of(screen).join(" ").cut_text("Where should").0.contains("south")
+}
+
+test "dusk doesn't offer the place where the hives stand, except to stay" {
+  var player = Game(:moor, 7)
+  expect player.press("{"d".repeat(10)}{right}{right}{up}").contains("aim 156°, 1.05 km")
+  expect player.press(" ey{down}").contains("▸ buckwheat, 1.05 km")
+  screen = player.press("\rey")
+  expect screen.contains("Dusk on day 2") and screen.contains("▸ stay here")
+  expect not screen.contains("0.00 km") and player.press(down) == screen
 }

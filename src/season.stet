@@ -210,18 +210,20 @@ spec fn jars_from(patches: [Patch], hives: Point, day: Int) -> Int {
 }
 
 // The markers that the hives may move to: today's, and earlier finds that will still be in bloom.
+// Going to one where they already stand would be the same as staying.
 pub fn Season.destinations(self) -> List<Marker> {
   claim every marker: Marker {
     result.has(marker)
       == (@markers.all.has(marker)
+        and marker.place != @hives()
         and (marker.day == @day()
           or (marker.outcome is :found(patch)
             and patch.first_day <= @day() + 1 < patch.first_day + 3)))
   }
 
   @markers.all.filter(marker => {
-    marker.day == @day()
-      or (marker.outcome is :found(patch) and patch.bloom_on(@day() + 1) is not none)
+    will_bloom = marker.outcome is :found(patch) and patch.bloom_on(@day() + 1) is not none
+    marker.place != @hives() and (marker.day == @day() or will_bloom)
   })
 }
 

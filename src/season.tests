@@ -73,12 +73,23 @@ test "hives that move to an opening patch gather its full bloom" (level: Level, 
 test "an earlier find is a destination until it has faded" {
   var season = Season.new(:moor, 1)
   _ = season.mark(first_opening(season).place)
-  _ = season.mark(origin)
+  _ = season.mark(Point { east: 1, north: 0 })
   for expected in [2, 1, 0] {
     season.end_day()
     expect season.destinations().size == expected
     season.start_next_day(none)
   }
+}
+
+test "the place where the hives stand isn't a destination" {
+  patch = Patch { flower: :clover, place: Point { east: 1000, north: 0 }, first_day: 1 }
+  var season = season_among(:moor, [patch])
+  _ = season.mark(patch.place)
+  season.end_day()
+  season.start_next_day(season.destinations()[0])
+  _ = season.mark(origin)
+  season.end_day()
+  expect season.destinations().map(marker => marker.place) == [origin]
 }
 
 // A whole season in the meadow, with three finds and no move.

@@ -8,7 +8,7 @@ import ./geometry { Meters, Point, origin }
 import ./markers { Marker }
 import ./palette { caption, faint, sunlit }
 import ./season { Season }
-import ./sketch { Ink, Sketch, Spot }
+import ./sketch { Extent, Ink, Sketch, Spot }
 
 const paper: Color = :rgb(16, 30, 28)
 const grid = Ink { color: :rgb(120, 160, 145), layer: 1, is_dim: true }
@@ -27,6 +27,11 @@ fn Projection.spot(self, place: Point) -> Spot {
     x: @center.x + F64(place.east - @middle.east) * @scale,
     y: @center.y - F64(place.north - @middle.north) * @scale,
   }
+}
+
+// Whether text there would share a cell with the symbol at one of these places.
+fn Projection.covers_any(self, text: Extent, places: [Point]) -> Bool {
+  places.any(place => text.overlaps(@spot(place).extent("✿")))
 }
 
 // This has the same scale as the comb's dial, so a run only has to be turned to fit it.
@@ -126,9 +131,8 @@ fn draw_pointer(edit sketch: Sketch, map: Projection, reach: Meters, place: Poin
 // A later label covers an earlier one, so what the player can least do without is drawn last.
 fn draw_markers(edit sketch: Sketch, map: Projection, markers: [Marker], day: Day) {
   finds = markers.filter_map(marker => if marker.outcome is :found(patch) { patch } else { none })
-  for patch in finds {
-    if patch.bloom_on(day) is not none { draw_name(edit sketch, map, patch) }
-  }
+  symbols = [map.middle] + finds.map(patch => patch.place) + missed_places(markers)
+  draw_names(edit sketch, map, finds.filter(patch => patch.bloom_on(day) is not none), symbols)
 
   draw_misses(edit sketch, map, markers)
   for patch in finds {
@@ -144,17 +148,30 @@ fn draw_markers(edit sketch: Sketch, map: Projection, markers: [Marker], day: Da
   }
 }
 
-// The name goes on the far side from the hives, which are often right beside it.
-fn draw_name(edit sketch: Sketch, map: Projection, patch: Patch) {
-  spot = map.spot(patch.place)
-  beyond = spot.toward(if spot.y < map.center.y { 0.0 } else { 180.0 }, 4.0)
-  sketch.label(beyond, patch.flower.name, Style { color: palette.color_of(patch.flower) })
+// A name goes on the far side from the hives, which are often right beside it. If it would touch
+// another there, it goes on the near side, so long as no name or symbol is in the way.
+fn draw_names(edit sketch: Sketch, map: Projection, patches: [Patch], symbols: [Point]) {
+  var names = List<Extent>()
+  for patch in patches {
+    (spot, name) = (map.spot(patch.place), patch.flower.name)
+    outward = if spot.y < map.center.y { 0.0 } else { 180.0 }
+    var extent = spot.toward(outward, 4.0).extent(name)
+    if names.any(other => extent.touches(other)) {
+      extent = spot.toward(outward, -4.0).extent(name)
+      if names.any(other => extent.touches(other)) or map.covers_any(extent, symbols) { continue }
+    }
+
+    sketch.write(extent.column, extent.row, name, Style { color: palette.color_of(patch.flower) })
+    names.push(extent)
+  }
+}
+
+fn missed_places(markers: [Marker]) -> List<Point> {
+  markers.filter(marker => marker.outcome is :near_miss | :bare).map(marker => marker.place)
 }
 
 fn draw_misses(edit sketch: Sketch, map: Projection, markers: [Marker]) {
-  for marker in markers {
-    if marker.outcome is :near_miss | :bare { sketch.label(map.spot(marker.place), "×", faint) }
-  }
+  for place in missed_places(markers) { sketch.label(map.spot(place), "×", faint) }
 }
 
 fn draw_patch(edit sketch: Sketch, map: Projection, patch: Patch, symbol: Str) {

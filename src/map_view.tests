@@ -254,3 +254,38 @@ test "the smallest map shows every patch that it should, however crowded it is" 
 
   expect count_drawn(edit player, '○') == 2 - found
 }
+
+// The runs of small letters on the smallest map, once primroses at these places have been found.
+fn names_drawn(places: [Point], keys: Str) -> List<Text> {
+  var played =
+    season_among(:moor, places.map(place => Patch { flower: :primrose, place, first_day: 1 }))
+  for place in places { _ = played.mark(place) }
+  var player = Game.playing(played)
+  _ = player.press(keys)
+
+  first_column = if player.app.season.phase is :daytime { 40 } else { 43 }
+  var letters = ""
+  for glyph in glyphs_of(player.frame(), first_column, 80) {
+    is_on_map = 6.0 < glyph.spot.y < 82.0  // The rows at the top and the foot have other words.
+    letters.push_char(if is_on_map and glyph.char is 'a'..='z' { glyph.char } else { ' ' })
+  }
+
+  letters.words().map(word => copy word)
+}
+
+test "a name that would touch another is moved, or else left out" {
+  keys = each("e", "e\r")
+  row = [at(-500, 1200), at(500, 1200), at(0, 1200), at(100, -1200)]
+  expect names_drawn(row, keys) == ["primrose", "primrose", "primrose"]
+}
+
+type Offset = Int where -900 <= it <= 900
+
+test "names never run together, however crowded the map is" (offsets: [(Offset, Offset); 4]) {
+  places = offsets.map(((east, north)) => at(east, 1000 + north / 2))
+  for keys in ["e", "e\r"] {
+    // A symbol may cover part of a name.
+    words = names_drawn(places, keys)
+    expect not words.is_empty() and words.all(word => "primrose".contains(word))
+  }
+}

@@ -15,6 +15,24 @@ pub fn Spot.toward(self, degrees: F64, length: F64) -> Spot {
 
 pub fn Spot.heading_to(self, other: Spot) -> F64 { (other.x - @x).atan2(@y - other.y).to_degrees() }
 
+// The cells that a piece of text takes up.
+pub data Extent { column: Int, row: Int, width: Size }
+
+// Where text goes if it's centered on this spot.
+pub fn Spot.extent(self, text: Str) -> Extent {
+  width = text.char_count()
+  Extent { column: nearest(@x).floor_div(2) - width / 2, row: nearest(@y).floor_div(4), width }
+}
+
+pub fn Extent.overlaps(self, other: Extent) -> Bool {
+  @row == other.row and @column < other.column + other.width and other.column < @column + @width
+}
+
+// Whether the two would run together, with no blank between them.
+pub fn Extent.touches(self, other: Extent) -> Bool {
+  @overlaps(Extent { ..other, column: other.column - 1, width: other.width + 2 })
+}
+
 // A cell has only one color, so ink on a higher layer takes the whole cell from a lower one.
 // Without color, dimming is all that sets the backdrop apart.
 pub data Ink { color: Color, layer: u8, is_dim: Bool = false }
@@ -111,8 +129,8 @@ pub fn Sketch.write(edit self, column: Int, row: Int, text: Str, style: Style) {
 
 // Writes text that's centered on a spot.
 pub fn Sketch.label(edit self, spot: Spot, text: Str, style: Style) {
-  column = nearest(spot.x).floor_div(2) - text.char_count() / 2
-  @write(column, nearest(spot.y).floor_div(4), text, style)
+  extent = spot.extent(text)
+  @write(extent.column, extent.row, text, style)
 }
 
 pub fn Sketch.paint(self, edit frame: Frame) {

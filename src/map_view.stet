@@ -4,7 +4,7 @@ import ./aim { Aim }
 import ./comb_view { dial_span }
 import ./daylight { sun_at }
 import ./flowers { Day, Patch }
-import ./geometry { Meters, Point, origin }
+import ./geometry { Meters, Point }
 import ./markers { Marker }
 import ./palette { caption, faint, sunlit }
 import ./season { Season }
@@ -14,12 +14,32 @@ const paper: Color = :rgb(16, 30, 28)
 const grid = Ink { color: :rgb(120, 160, 145), layer: 1, is_dim: true }
 const sunbeam = Ink { color: palette.gold, layer: 3 }
 
-// A point of the country is at the sketch's center, and the scale is in dots to the meter.
+// The outer of the two rings that a patch is drawn with, in meters.
+const patch_radius = 270
+
+// The point `middle` of the country is drawn at `center`, and the scale is in dots to the meter.
 data Projection { middle: Point, center: Spot, scale: F64 }
 
 // `span` is how many meters the map reaches on every side.
 fn Projection.new(sketch: Sketch, middle: Point, span: Int) -> Projection {
   Projection { middle, center: sketch.center(), scale: sketch.radius() / F64(span) }
+}
+
+// The largest scale that keeps all of these places on the sketch, above a row for the legend.
+fn Projection.fitting(sketch: Sketch, places: [Point]) -> Projection {
+  (west, east) = bounds(places.map(place => Int(place.east)))
+  (south, north) = bounds(places.map(place => Int(place.north)))
+  (width, height) = (sketch.width() - 2.0, sketch.height() - 6.0)
+  Projection {
+    middle: Point { east: (west + east) / 2, north: (south + north) / 2 },
+    center: Spot { x: (width + 1.0) / 2.0, y: (height + 1.0) / 2.0 },
+    scale: min(width / F64(east - west + 1), height / F64(north - south + 1)),
+  }
+}
+
+fn bounds(numbers: [Int]) -> (Int, Int) {
+  (some(least), some(most)) = (numbers.min(), numbers.max()) else panic("there are places")
+  (least, most)
 }
 
 fn Projection.spot(self, place: Point) -> Spot {
@@ -72,14 +92,12 @@ pub fn draw_at_dusk(edit sketch: Sketch, season: Season, chosen: Point) {
 pub fn draw_revealed(edit sketch: Sketch, season: Season) {
   proved require season.phase == :over
 
-  places = season.colony.around.patches.map(patch => patch.place)
-    + season.harvests.map(harvest => harvest.place)
-  middle = Point {
-    east: places.sum(place => place.east) / places.size,
-    north: places.sum(place => place.north) / places.size,
-  }
+  patches = season.colony.around.patches.map(patch => patch.place)
+  misses = missed_places(season.markers.all)
+  stops = season.harvests.map(harvest => harvest.place)
+  rims = patches.flat_map(place => [0, 90, 180, 270].map(side => place.toward(side, patch_radius)))
+  map = Projection.fitting(sketch, rims + misses + stops)
 
-  map = Projection(sketch, middle, span_for(places, middle))
   sketch.shade(_ => paper)
   draw_misses(edit sketch, map, season.markers.all)
   for patch in season.missed_patches() { draw_patch(edit sketch, map, patch, "○") }
@@ -87,15 +105,32 @@ pub fn draw_revealed(edit sketch: Sketch, season: Season) {
     if marker.outcome is :found(patch) { draw_patch(edit sketch, map, patch, "✿") }
   }
 
-  var last_stop = map.spot(origin)
-  for index, harvest in season.harvests {
-    stop = map.spot(harvest.place)
-    sketch.line(last_stop, stop, sunbeam, spacing: 2.0)
-    sketch.label(stop, "{index + 1}", sunlit)
-    last_stop = stop
-  }
-
+  draw_route(edit sketch, map, stops, patches + misses)
   sketch.write(1, sketch.rows - 1, "✿ found  ○ missed  1-{season.day()} the hives", faint)
+}
+
+// Numbers each stop with the days that the hives stood there, clear of the symbols.
+fn draw_route(edit sketch: Sketch, map: Projection, stops: [Point], symbols: [Point]) {
+  var numbers = List<Extent>()
+  for index, stop in stops {
+    if index > 0 {
+      sketch.line(map.spot(stops[index - 1]), map.spot(stop), sunbeam, spacing: 2.0)
+    }
+
+    if stops[..index].has(stop) { continue }
+
+    days = List.filled_by(stops.size, i => i + 1).filter(day => stops[day - 1] == stop)
+    text = days.map(day => "{day}").join(",")
+    extent = map.spot(stop).extent(text).nearby().first_where(extent => {
+      0 <= extent.column <= sketch.columns - extent.width
+        and 0 <= extent.row < sketch.rows - 1
+        and not map.covers_any(extent, symbols)
+        and not numbers.any(other => extent.touches(other))
+    }) else continue
+
+    sketch.write(extent.column, extent.row, text, sunlit)
+    numbers.push(extent)
+  }
 }
 
 // A span that takes in all of these places, with a margin.
@@ -176,7 +211,7 @@ fn draw_misses(edit sketch: Sketch, map: Projection, markers: [Marker]) {
 
 fn draw_patch(edit sketch: Sketch, map: Projection, patch: Patch, symbol: Str) {
   (spot, color) = (map.spot(patch.place), palette.color_of(patch.flower))
-  for meters in [150.0, 270.0] {
+  for meters in [150.0, F64(patch_radius)] {
     sketch.ring(spot, meters * map.scale, Ink { color, layer: 2 }, spacing: 2.0)
   }
 

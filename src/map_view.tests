@@ -1,6 +1,6 @@
 // Reads the map back from the screen.
 import ./game { Game, down }
-import ./geometry { Angle, compass_name, turn, turn_between }
+import ./geometry { Angle, compass_name, origin, turn, turn_between }
 import ./levels { Level }
 import ./ruler { Reading, glyphs_of }
 import ./season { season_among }
@@ -288,4 +288,53 @@ test "names never run together, however crowded the map is" (offsets: [(Offset, 
     words = names_drawn(places, keys)
     expect not words.is_empty() and words.all(word => "primrose".contains(word))
   }
+}
+
+// Marks an opening patch exactly each day, and moves there on the days that are given.
+fn played_out(level: Level, seed: u64, moves: [Bool; 3]) -> Season {
+  var played = Season.new(level, seed)
+  for day in 1..=level.days {
+    patches = played.colony.around.patches
+    patch = patches.first_where(patch => patch.first_day == day) else panic("none opens")
+    _ = played.mark(patch.place)
+    played.end_day()
+    if day < level.days {
+      played.start_next_day(if moves[day - 1] { played.todays_markers()[0] } else { none })
+    }
+  }
+
+  played
+}
+
+test "the last map fills its pane, and shows every patch and every day's number" (
+  level: Level,
+  seed: u64,
+  moves: [Bool; 3],
+) {
+  for (columns, rows) in [(80, 24), (80, 50), large] {
+    var player = Game.playing(played_out(level, seed, moves), (columns, rows))
+    expect count_drawn(edit player, '✿') + count_drawn(edit player, '○') == player.patches().size
+    for digit in "1234".char_list()[..level.days] { expect count_drawn(edit player, digit) == 1 }
+
+    // The header is above the pane, and the legend and the keys are below the drawing.
+    drawn = glyphs_of(player.frame(), 43, columns)
+      .filter(glyph => { glyph.char != ' ' and glyph.spot.y < F64(4 * (rows - 2)) })
+
+    (left, right) = bounds(drawn.map(glyph => geometry.nearest(glyph.spot.x) / 2))
+    (top, bottom) = bounds(drawn.map(glyph => geometry.nearest(glyph.spot.y) / 4))
+    expect (left <= 44 and right >= columns - 2) or (top <= 2 and bottom >= rows - 4)
+  }
+}
+
+test "hives that stood on a patch are numbered beside it, once for all their days there" {
+  patches = [Patch { ..clover, place: at(1000, 0) }, borage]
+  var player = Game.playing(season_among(:meadow, patches))
+  expect player.press("dddddd ey{down}\rey").contains("✿2")
+
+  // A wider label is nearer on the row above.
+  player = Game.playing(season_among(:moor, patches))
+  lines = player.press("dddddd ey{down}\rey\rey\rey").lines()
+  row = lines.find_where(line => line.contains("✿")) else panic("the clover was found")
+  column = lines[row].cut_text("✿").0.char_count()
+  expect lines[row - 1].cut_text("2,3,4").0.char_count() == column - 2
 }

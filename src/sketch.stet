@@ -33,6 +33,18 @@ pub fn Extent.touches(self, other: Extent) -> Bool {
   @overlaps(Extent { ..other, column: other.column - 1, width: other.width + 2 })
 }
 
+// Where the same text could go instead, nearest first. A row is as high as two columns are wide.
+pub fn Extent.nearby(self) -> List<Extent> {
+  var shifts = List<(Int, Int)>()
+  for down in -2..=2 {
+    for across in reverse -5..=5 { shifts.push((across, down)) }
+  }
+
+  shifts
+    .sorted_by(((across, down)) => across * across + 4 * down * down)
+    .map(((across, down)) => Extent { ..self, column: @column + across, row: @row + down })
+}
+
 // A cell has only one color, so ink on a higher layer takes the whole cell from a lower one.
 // Without color, dimming is all that sets the backdrop apart.
 pub data Ink { color: Color, layer: u8, is_dim: Bool = false }

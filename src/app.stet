@@ -1,9 +1,12 @@
 // The state of the interface, and what the player can do to it. It knows nothing about the screen.
 import ./aim { Aim }
+import ./chalk { Chalk }
 import ./colony { forager_count, is_real }
+import ./daylight { Millis }
 import ./geometry { Point }
 import ./levels { Level }
 import ./markers { Marker }
+import ./notebook { Notebook }
 import ./season { Season }
 import ./tracing { Tracing }
 
@@ -21,6 +24,7 @@ pub type App {
   pub popup: Popup? = none,
   pub readonly is_paused: Bool = false,
   pub readonly tracing: Tracing? = none,
+  pub readonly notebook: Notebook = Notebook.new(),
   pub readonly aim: Aim = Aim {},
   // In the evening, 0 is to stay, and the rest count through the season's destinations.
   pub readonly choice: Size = 0,
@@ -68,7 +72,7 @@ pub fn App.start_season(edit self) {
   claim @season.level() == old @chosen_level and not @is_in_menu
 
   @reset_tools()
-  (@season, @is_in_menu) = (Season.new(@chosen_level, @seed), false)
+  (@season, @notebook, @is_in_menu) = (Season.new(@chosen_level, @seed), Notebook.new(), false)
 }
 
 // A season counts only if it was finished, and a win suggests the next level.
@@ -89,6 +93,7 @@ pub fn App.leave_season(edit self) {
   }
 
   (@season, @is_in_menu, @seed) = (season_for_show(), true, @seed +% 1)
+  @notebook = Notebook.new()
   @reset_tools()
 }
 
@@ -101,22 +106,28 @@ pub fn App.is_clock_running(self) -> Bool {
 }
 
 pub fn App.tick(edit self) {
+  before = @season.colony.now
   @season.advance()
+  @take_notes(before)
   if @is_in_menu and @season.phase is not :daytime { @season = season_for_show() }
 }
 
 pub fn App.toggle_pause(edit self) { @is_paused = not @is_paused }
 
-pub fn App.wait_an_hour(edit self) { @season.wait_an_hour() }
-
-// Does nothing if that bee isn't dancing, or if this dance is already being followed.
-pub fn App.follow(edit self, bee: Size) {
-  dance = @season.colony.dance_of(bee) else return
-  if not @is_following(bee) { @tracing = Tracing { bee, dance, since: @season.colony.now } }
+pub fn App.wait_an_hour(edit self) {
+  before = @season.colony.now
+  @season.wait_an_hour()
+  @take_notes(before)
 }
 
-fn App.is_following(self, bee: Size) -> Bool {
-  @tracing is some(current) and current.bee == bee and current.is_dancing(@season.colony.now)
+fn App.take_notes(edit self, since: Millis) {
+  if @tracing is some(tracing) { @notebook.record(tracing, since, @season.colony.now) }
+}
+
+// Does nothing if that bee isn't dancing.
+pub fn App.follow(edit self, bee: Size) {
+  dance = @season.colony.dance_of(bee) else return
+  @tracing = Tracing { bee, dance }
 }
 
 // Follows the next dancer by number.
@@ -135,9 +146,11 @@ pub fn App.move_aim(edit self, degrees: Int, meters: Int) { @aim = @aim.moved(de
 // Where the aim falls on the comb's dial. It goes by the sun that the chalk was drawn under, or a
 // player who matched the two would miss by as far as the sun had moved since.
 pub fn App.aim_on_dial(self) -> Int {
-  now = @season.colony.now
-  @aim.angle_from_sun(@tracing?.time(now) else now)
+  @aim.angle_from_sun(@chalk()?.time() else @season.colony.now)
 }
+
+// The chalk that's on the dial.
+pub fn App.chalk(self) -> Chalk? { @notebook.chalk_of(try @tracing) }
 
 // The advice line already says when the markers have run out.
 pub fn App.place_marker(edit self) {

@@ -1,9 +1,11 @@
 // The left half of the screen, which shows the comb.
 import extra/tui { Style }
+import ./chalk { Chalk }
 import ./colony { Colony, forager_count }
 import ./comb_art
-import ./daylight { Millis, clock_text, sun_at }
+import ./daylight { Millis, clock_text }
 import ./flowers { Flower }
+import ./levels { Level }
 import ./palette { caption, faint, sunlit }
 import ./sketch { Ink, Sketch, Spot }
 import ./tracing { Tracing }
@@ -12,7 +14,7 @@ import ./tracing { Tracing }
 pub const dial_span = 2400
 
 const dial = Ink { color: :rgb(165, 150, 120), layer: 3 }
-const chalk = Ink { color: :rgb(225, 235, 245), layer: 4 }
+const fresh_chalk = Ink { color: :rgb(225, 235, 245), layer: 4 }
 
 // Where each forager dances, as shares of the comb's width and height.
 const dance_spots: [(F64, F64); forager_count] = [
@@ -46,28 +48,34 @@ fn tag_style(flower: Flower) -> Style {
 }
 
 // One dancer, seen close up behind a dial. Each run that she finishes is left in chalk.
-pub fn draw_close_up(edit sketch: Sketch, tracing: Tracing, now: Millis) {
+pub fn draw_close_up(edit sketch: Sketch, tracing: Tracing, chalk: Chalk, now: Millis) {
   (center, radius) = (sketch.center(), sketch.radius())
   speed = radius / F64(dial_span)
   comb_art.draw_wax(edit sketch, radius * 0.26)
   comb_art.draw_crowd(edit sketch, 7, radius * 0.4, now)
   sketch.darken(center, radius)
   draw_dial(edit sketch, speed)
+  draw_chalk(edit sketch, chalk, speed)
+  draw_notes(edit sketch, chalk, tracing.dance.level)
 
-  // The ends of the runs are what the player averages, so not even the dancer covers them.
-  pollen = Ink { color: palette.color_of(tracing.dance.visit.patch.flower), layer: 7 }
-  for run in tracing.runs_seen(now) {
-    tip = center.toward(F64(run.angle), speed * F64(run.duration))
-    sketch.line(center, tip, chalk)
-    sketch.ring(tip, radius * 0.02, pollen)
-  }
-
+  runs = tracing.dance.runs
   if tracing.is_dancing(now) {
     pose = comb_art.dancer_pose(tracing.dance, now, center, speed)
     comb_art.draw_dancer(edit sketch, pose, radius * 0.44)
+    write_right(edit sketch, 0, "run {runs.count(run => run.start <= now)} of {runs.size}")
+  } else {
+    write_right(edit sketch, 0, "she has gone")
   }
+}
 
-  draw_notes(edit sketch, tracing, now)
+fn draw_chalk(edit sketch: Sketch, chalk: Chalk, speed: F64) {
+  // The ends of the runs are what the player averages, so not even the dancer covers them.
+  pollen = Ink { color: palette.color_of(chalk.pollen), layer: 7 }
+  for run in chalk.runs {
+    tip = sketch.center().toward(F64(run.angle), speed * F64(run.duration))
+    sketch.line(sketch.center(), tip, fresh_chalk)
+    sketch.ring(tip, sketch.radius() * 0.02, pollen)
+  }
 }
 
 // Draws the run that a bee would make for the place that's aimed at.
@@ -106,35 +114,26 @@ pub fn signed(degrees: Int) -> Text {
 }
 
 // These go in the corners that the dial leaves free.
-fn draw_notes(edit sketch: Sketch, tracing: Tracing, now: Millis) {
-  (dance, bottom) = (tracing.dance, sketch.rows - 1)
-  flower = dance.visit.patch.flower
-  sketch.write(0, 0, " {tracing.bee + 1} {flower.name} ", tag_style(flower))
-
-  progress = if tracing.is_dancing(now) {
-    "run {dance.runs.count(run => run.start <= now)} of {dance.runs.size}"
-  } else {
-    "she has gone"
-  }
-
-  sketch.write(sketch.columns - progress.size, 0, progress, caption)
+fn draw_notes(edit sketch: Sketch, chalk: Chalk, level: Level) {
+  sketch.write(0, 0, " {chalk.bee + 1} {chalk.pollen.name} ", tag_style(chalk.pollen))
 
   // The chalk means what it meant when it was drawn, wherever the sun has gone since.
-  seen = tracing.runs_seen(now)
-  if seen.first() is some(first) and seen.last() is some(last) {
-    if dance.level.shows_sun(first.start) and dance.level.shows_sun(last.start) {
-      sketch.write(0, bottom - 1, "sun was", sunlit)
-      sketch.write(0, bottom, "{sun_at(first.start)}-{sun_at(last.start)}°", sunlit)
-    } else {
-      sketch.write(0, bottom - 1, "seen at", caption)
-      sketch.write(0, bottom, clock_text(tracing.time(now)), caption)
-    }
+  bottom = sketch.rows - 1
+  if chalk.suns_seen(level) is some((first, last)) {
+    sketch.write(0, bottom - 1, "sun was", sunlit)
+    sketch.write(0, bottom, "{first}-{last}°", sunlit)
+  } else if chalk.time() is some(time) {
+    sketch.write(0, bottom - 1, "seen at", caption)
+    sketch.write(0, bottom, clock_text(time), caption)
   }
 }
 
+fn write_right(edit sketch: Sketch, row: Int, text: Str) {
+  sketch.write(sketch.columns - text.char_count(), row, text, caption)
+}
+
 // The stopwatch's reading for each run.
-pub fn timings(tracing: Tracing, now: Millis) -> Text {
-  seen = tracing.runs_seen(now)
-  if seen.is_empty() { return "no runs timed" }
-  seen.map(run => (F64(run.duration) / 1000.0).to_fixed(1)).join(" ") + " s"
+pub fn timings(chalk: Chalk) -> Text {
+  if chalk.runs.is_empty() { return "no runs timed" }
+  chalk.runs.map(run => (F64(run.duration) / 1000.0).to_fixed(1)).join(" ") + " s"
 }

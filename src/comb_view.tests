@@ -15,16 +15,10 @@ const within_a_cell = 45
 
 const borage = Patch { flower: :borage, place: Point { east: 1200, north: 1200 }, first_day: 1 }
 
-fn wait_until(edit player: Game, time: Millis) {
-  require time < daylight.dusk
-
-  while player.app.season.colony.now < time { player.app.tick() }
-}
-
 // Waits for the first forager to begin a dance, at this time or later.
 fn next_dance(edit player: Game, time: Millis) -> Dance {
   for start in time..daylight.dusk by daylight.tick {
-    wait_until(edit player, start)
+    player.wait_until(start)
     if player.app.season.colony.dance_of(0) is some(dance) and dance.runs[0].start == start {
       return dance
     }
@@ -62,7 +56,7 @@ test "each run is chalked at its own angle and length, and timed" {
   var player = game_on(each(Level.valley, Level.moor))
   dance = next_dance(edit player, each(0, 5, 10) * hour)
   _ = player.press("1")
-  wait_until(edit player, dance.end)
+  player.wait_until(dance.end)
   comb = read_dial(edit player)
 
   // A small ring marks the end of each run.
@@ -75,7 +69,7 @@ test "each run is chalked at its own angle and length, and timed" {
     List.filled_by(51, step => origin.toward(run.angle, run.duration * step / 50))
   })
 
-  chalked = comb.dots(chalk.color)
+  chalked = comb.dots(fresh_chalk.color)
   expect chalked.all(dot => is_near_any(dot, lines, within_a_cell))
   expect lines.all(place => is_near_any(place, chalked + rings, 2 * within_a_cell))
 
@@ -98,7 +92,7 @@ fn expect_her_runs(edit player: Game, dance: Dance, find_her: fn(Reading) -> Poi
   for run in dance.runs {
     // She's in the middle of a waggle every 100 ms.
     ends = [run.start.round_up(100), (run.end() - 100).round_up(100)].map(time => {
-      wait_until(edit player, time)
+      player.wait_until(time)
       glyphs = glyphs_of(player.frame(), 0, 160)
       find_her(Reading { glyphs, hives: origin, center: Spot { x: 0.0, y: 0.0 }, scale: 10.0 })
     })
@@ -130,12 +124,15 @@ test "a dancer in the crowd walks her runs too, beside a number in her pollen's 
 test "a run is traced if it ends while she's being followed, and not before it ends" {
   var player = game_on(:valley, (80, 24))
   runs = next_dance(edit player, 0).runs
-  wait_until(edit player, runs[1].start + 500)
+  player.wait_until(runs[1].start + 500)
   _ = player.press("1")
   tracing = player.app.tracing else panic("she's dancing")
-  expect tracing.runs_seen(runs[1].end() - 1).is_empty()
-  expect tracing.runs_seen(runs[1].end()) == runs[1..2]
-  expect tracing.runs_seen(tracing.dance.end) == runs[1..]
+  player.wait_until(runs[1].end() - daylight.tick)
+  expect player.app.notebook.pages.is_empty()
+  player.wait_until(runs[1].end())
+  expect player.app.chalk()?.runs == runs[1..2]
+  player.wait_until(tracing.dance.end)
+  expect player.app.chalk()?.runs == runs[1..]
 }
 
 test "chalk that was drawn as the clouds came over keeps its time, and doesn't give away the sun" {

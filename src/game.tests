@@ -3,7 +3,7 @@
 import extra/term_ui as ui
 import extra/tui
 import ./app { App, app_playing }
-import ./daylight { tick }
+import ./daylight { Millis, dusk, tick }
 import ./flowers { Patch }
 import ./geometry { Point, turn_between }
 import ./levels { Level }
@@ -47,6 +47,13 @@ pub fn Game.watch(edit self, time: Duration) -> Text {
   }
 
   @screen()
+}
+
+// Lets time pass without drawing it.
+pub fn Game.wait_until(edit self, time: Millis) {
+  require time < dusk
+
+  while @app.season.colony.now < time { @app.tick() }
 }
 
 // Steers the aim as near to a place as the arrows go, and marks it.

@@ -168,7 +168,7 @@ fn advice(app: App) -> Text {
       return reading_advice(help_on(app.season.level()))
     }
 
-    if tracing.runs_seen(app.season.colony.now).is_empty() {
+    if app.notebook.page_of(tracing) is none {
       return "You caught only the end of her dance. Tab finds another dancer."
     }
 
@@ -205,14 +205,15 @@ fn comb_half(app: App) {
   (colony, level) = (app.season.colony, app.season.level())
   ui.column(width: :fill, () => {
     if app.tracing is some(tracing) {
+      chalk = app.notebook.chalk_of(tracing)
       pane((edit sketch) => {
-        comb_view.draw_close_up(edit sketch, tracing, colony.now)
+        comb_view.draw_close_up(edit sketch, tracing, chalk, colony.now)
         if help_on(level) is :needle {
           comb_view.draw_needle(edit sketch, app.aim_on_dial(), app.aim.distance)
         }
       })
 
-      ui.label(comb_view.timings(tracing, colony.now), style: plain, align: :center)
+      ui.label(comb_view.timings(chalk), style: plain, align: :center)
     } else {
       pane((edit sketch) => comb_view.draw_floor(edit sketch, colony))
       ui.label(

@@ -40,7 +40,7 @@ test "following a dancer times the runs that are seen, and keeps them after she 
   screen = game.watch(25s)
   expect screen.contains("she has gone") and screen.contains(tracing.dance.visit.patch.flower.name)
 
-  seen = tracing.runs_seen(game.app.season.colony.now)
+  seen = game.app.notebook.chalk_of(tracing).runs
   expect 0 < seen.size < tracing.dance.runs.size
   expect screen.contains("{sun_at(seen[0].start)}-{sun_at(seen[seen.size - 1].start)}°")
   expect screen.contains("{(F64(seen[0].duration) / 1000.0).to_fixed(1)} ")
@@ -132,7 +132,7 @@ test "the needle for the right place stays on the chalk, however old that is" {
   _ = game.press("\tzzzz")
   tracing = game.app.tracing else panic("somebody was dancing")
   game.mark(tracing.dance.visit.patch.place)
-  seen = tracing.runs_seen(game.app.season.colony.now)
+  seen = game.app.notebook.chalk_of(tracing).runs
   needle = turn(0, game.app.aim_on_dial())
 
   // This allows for the level's error, and for the arrows' steps of 3 degrees.

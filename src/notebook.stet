@@ -1,0 +1,37 @@
+// The player's notebook, which has a page for each dance that was watched this season.
+import ./chalk { Chalk }
+import ./dance { Run }
+import ./daylight { Millis }
+import ./tracing { Tracing }
+
+// The dance is private, since it knows where the patch is.
+pub type Page { tracing: Tracing, runs: List<Run> }
+
+pub fn Page.chalk(self) -> Chalk { @tracing.chalk(@runs) }
+
+// The pages are in the order that they were begun.
+pub type Notebook { pub readonly pages: List<Page> = [] }
+
+pub fn Notebook.new() -> Notebook { Notebook {} }
+
+pub fn Notebook.page_of(self, tracing: Tracing) -> Size? {
+  @pages.find_where(page => page.tracing == tracing)
+}
+
+// This has no runs if the dance has no page yet.
+pub fn Notebook.chalk_of(self, tracing: Tracing) -> Chalk {
+  if @page_of(tracing) is some(index) { @pages[index].chalk() } else { tracing.chalk([]) }
+}
+
+// Writes down the runs of this dance that ended after one time, up to another.
+pub fn Notebook.record(edit self, tracing: Tracing, after: Millis, until: Millis) {
+  ended = tracing.dance.runs.filter(run => after < run.end() <= until)
+  if ended.is_empty() { return }
+
+  if @page_of(tracing) is some(index) {
+    edit page = @pages[index]
+    page.runs = tracing.dance.runs.filter(run => page.runs.has(run) or ended.has(run))
+  } else {
+    @pages.push(Page { tracing, runs: ended })
+  }
+}

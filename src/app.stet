@@ -6,7 +6,7 @@ import ./daylight { Millis }
 import ./geometry { Point }
 import ./levels { Level }
 import ./markers { Marker }
-import ./notebook { Notebook }
+import ./notebook { Notebook, Page }
 import ./season { Season }
 import ./tracing { Tracing }
 
@@ -25,6 +25,10 @@ pub type App {
   pub readonly is_paused: Bool = false,
   pub readonly tracing: Tracing? = none,
   pub readonly notebook: Notebook = Notebook.new(),
+  // This counts through all of the season's pages.
+  pub readonly open_page: Size? = none,
+  // The player has just asked for the notebook, and it had no page to open.
+  pub readonly was_refused_page: Bool = false,
   pub readonly aim: Aim = Aim {},
   // In the evening, 0 is to stay, and the rest count through the season's destinations.
   pub readonly choice: Size = 0,
@@ -99,6 +103,7 @@ pub fn App.leave_season(edit self) {
 
 fn App.reset_tools(edit self) {
   (@popup, @is_paused, @tracing, @aim, @choice) = (none, false, none, Aim {}, 0)
+  (@open_page, @was_refused_page) = (none, false)
 }
 
 pub fn App.is_clock_running(self) -> Bool {
@@ -108,7 +113,7 @@ pub fn App.is_clock_running(self) -> Bool {
 pub fn App.tick(edit self) {
   before = @season.colony.now
   @season.advance()
-  @take_notes(before)
+  @catch_up(before)
   if @is_in_menu and @season.phase is not :daytime { @season = season_for_show() }
 }
 
@@ -117,17 +122,19 @@ pub fn App.toggle_pause(edit self) { @is_paused = not @is_paused }
 pub fn App.wait_an_hour(edit self) {
   before = @season.colony.now
   @season.wait_an_hour()
-  @take_notes(before)
+  @catch_up(before)
 }
 
-fn App.take_notes(edit self, since: Millis) {
+// Brings the notebook up to date, after time has passed.
+fn App.catch_up(edit self, since: Millis) {
   if @tracing is some(tracing) { @notebook.record(tracing, since, @season.colony.now) }
+  if @season.phase is not :daytime { (@open_page, @was_refused_page) = (none, false) }
 }
 
 // Does nothing if that bee isn't dancing.
 pub fn App.follow(edit self, bee: Size) {
   dance = @season.colony.dance_of(bee) else return
-  @tracing = Tracing { bee, dance }
+  (@tracing, @open_page) = (Tracing { bee, dance }, none)
 }
 
 // Follows the next dancer by number.
@@ -139,7 +146,33 @@ pub fn App.follow_next(edit self) {
   }
 }
 
-pub fn App.stop_following(edit self) { @tracing = none }
+// Goes back to the whole comb.
+pub fn App.step_back(edit self) { (@tracing, @open_page) = (none, none) }
+
+// An earlier day's pages are shut away, since the hives may have moved.
+fn App.can_read(self, page: Page) -> Bool {
+  @season.phase is :daytime and page.day() == @season.day()
+}
+
+pub fn App.has_pages(self) -> Bool { @notebook.pages.any(page => @can_read(page)) }
+
+pub fn App.toggle_notebook(edit self) {
+  if @open_page is not none { return @step_back() }
+
+  if @notebook.pages.find_last_where(page => @can_read(page)) is some(index) {
+    (@tracing, @open_page) = (none, index)
+  } else {
+    @was_refused_page = true
+  }
+}
+
+pub fn App.dismiss_refusal(edit self) { @was_refused_page = false }
+
+// Does nothing at either end.
+pub fn App.turn_page(edit self, step: Int) {
+  index = (@open_page else return) + step
+  if @notebook.pages.get(index) is some(page) and @can_read(page) { @open_page = index }
+}
 
 pub fn App.move_aim(edit self, degrees: Int, meters: Int) { @aim = @aim.moved(degrees, meters) }
 
@@ -150,7 +183,10 @@ pub fn App.aim_on_dial(self) -> Int {
 }
 
 // The chalk that's on the dial.
-pub fn App.chalk(self) -> Chalk? { @notebook.chalk_of(try @tracing) }
+pub fn App.chalk(self) -> Chalk? {
+  if @open_page is some(index) { return @notebook.pages[index].chalk() }
+  @notebook.chalk_of(try @tracing)
+}
 
 // The advice line already says when the markers have run out.
 pub fn App.place_marker(edit self) {
@@ -179,7 +215,7 @@ pub fn App.take_back_marker(edit self) {
 }
 
 pub fn App.end_day(edit self) {
-  @popup = none
+  (@popup, @open_page, @was_refused_page) = (none, none, false)
   @season.end_day()
 }
 

@@ -6,6 +6,7 @@ import ./comb_art
 import ./daylight { Millis, clock_text }
 import ./flowers { Flower }
 import ./levels { Level }
+import ./notebook { Notebook }
 import ./palette { caption, faint, sunlit }
 import ./sketch { Ink, Sketch, Spot }
 import ./tracing { Tracing }
@@ -66,6 +67,19 @@ pub fn draw_close_up(edit sketch: Sketch, tracing: Tracing, chalk: Chalk, now: M
   } else {
     write_right(edit sketch, 0, "she has gone")
   }
+}
+
+// A page of the notebook, which is the close-up without the bees.
+pub fn draw_page(edit sketch: Sketch, notebook: Notebook, index: Size, level: Level) {
+  speed = sketch.radius() / F64(dial_span)
+  comb_art.draw_wax(edit sketch, sketch.radius() * 0.26)
+  sketch.darken(sketch.center(), sketch.radius())
+  draw_dial(edit sketch, speed)
+
+  chalk = notebook.pages[index].chalk()
+  draw_chalk(edit sketch, chalk, speed)
+  draw_notes(edit sketch, chalk, level)
+  write_right(edit sketch, 0, notebook.heading(index))
 }
 
 fn draw_chalk(edit sketch: Sketch, chalk: Chalk, speed: F64) {

@@ -2,11 +2,13 @@
 import ./chalk { Chalk }
 import ./dance { Run }
 import ./daylight { Millis }
+import ./flowers { Day }
 import ./tracing { Tracing }
 
 // The dance is private, since it knows where the patch is.
 pub type Page { tracing: Tracing, runs: List<Run> }
 
+pub fn Page.day(self) -> Day { @tracing.dance.visit.day }
 pub fn Page.chalk(self) -> Chalk { @tracing.chalk(@runs) }
 
 // The pages are in the order that they were begun.
@@ -21,6 +23,13 @@ pub fn Notebook.page_of(self, tracing: Tracing) -> Size? {
 // This has no runs if the dance has no page yet.
 pub fn Notebook.chalk_of(self, tracing: Tracing) -> Chalk {
   if @page_of(tracing) is some(index) { @pages[index].chalk() } else { tracing.chalk([]) }
+}
+
+// Pages are numbered from 1 each day, as in "page 2 of 3".
+pub fn Notebook.heading(self, index: Size) -> Text {
+  day = @pages[index].day()
+  number = @pages[..=index].count(page => page.day() == day)
+  "page {number} of {@pages.count(page => page.day() == day)}"
 }
 
 // Writes down the runs of this dance that ended after one time, up to another.

@@ -1,5 +1,6 @@
 import ./daylight { hour, minute }
-import ./game { Game }
+import ./game { Game, right, up }
+import ./geometry { turn_between }
 
 const escape = "\x1b"
 
@@ -50,4 +51,97 @@ test "leaving the season discards the notebook" {
   expect player.app.notebook.pages.size == 1
   _ = player.press(each("qy", "ey\rey\r"))
   expect player.app.is_in_menu and player.app.notebook.pages.is_empty()
+}
+
+// The ticket's season, paused at 11:00 with the last of its three pages open.
+pub fn three_pages(size: (Int, Int) = (80, 24)) -> Game {
+  var player = Game(:meadow, 7)
+  player.session.resize(size)
+  _ = player.press("pz1z2z3z4zn")
+  player
+}
+
+fn angles(runs: [Run]) -> List<Int> { runs.map(run => turn_between(0, run.angle)) }
+
+fn has_all(screen: Str, texts: [Str]) -> Bool { texts.all(text => screen.contains(text)) }
+
+test "with no pages, the notebook says so until the next key, and changes nothing else" {
+  var player = Game(:meadow, 7)
+  before = player.press("pz1z")
+  after = player.press("n")
+  expect after.lines()[22].contains("no pages") and after.lines()[..22] == before.lines()[..22]
+  expect player.app.tracing?.bee == 0 and player.press("n") == after
+  expect player.press("[") == before
+  expect player.press("nd").contains("aim 15°") and not player.screen().contains("no pages")
+}
+
+test "the notice that there are no pages goes when there is one" {
+  var player = Game(:meadow, 7)
+  expect player.press("zz2n").contains("no pages")
+  expect not player.watch(4s).contains("no pages") and player.app.notebook.pages.size == 1
+}
+
+test "the notebook opens at the newest page, and turns as far as its ends" {
+  var player = three_pages()
+  last = player.screen()
+  expect has_all(last, ["11:00", "page 3 of 3", " 4 lime ", " 1.4 1.5 1.4 1.5 1.4 1.5 1.5 s"])
+  expect player.app.tracing is none and player.press("]") == last
+  expect has_all(player.press("["), ["page 2 of 3", " 3 borage ", "  1.7 1.8 1.7 1.7 s"])
+
+  first = player.press("[")
+  expect has_all(first, ["page 1 of 3", " 2 lime ", "  1.3 1.4 1.3 s", "sun was", "120-124°"])
+  expect angles(player.app.notebook.pages[0].runs) == [75, 80, 80]
+  expect player.press("[") == first and player.press("]]") == last
+}
+
+test "n and Esc go back to the whole comb, and following a dancer closes the notebook" {
+  for key in ["n", escape] {
+    var player = three_pages()
+    expect player.press(key).contains("runs err by") and player.app.open_page is none
+  }
+
+  var player = three_pages()
+  expect not player.press("\t").contains("page 3") and player.app.tracing is not none
+
+  // A number whose bee isn't dancing follows nobody.
+  away = [0, 1, 2, 3, 4, 5].first_where(bee => player.app.season.colony.dance_of(bee) is none)
+  expect player.press("n{(away else panic("one is out")) + 1}").contains("page 3 of 3")
+}
+
+test "the clock runs while I read, and the runs that end then aren't written down" {
+  var player = Game(:meadow, 7)
+  player.wait_until(at(8))
+  _ = player.press("6")
+  player.wait_until(at(8, 8))
+  _ = player.press("n")
+  expect has_all(player.watch(6s), ["08:23", "page 1 of 1"])
+  expect has_all(player.press("6zn"), ["page 1 of 1", " 6 clover ", "  1.6 1.6 1.7 s"])
+  expect has_all(player.press("z"), ["10:23", "page 1 of 1"])
+}
+
+test "the aim falls on the dial by the open page's sun" {
+  var player = three_pages()
+  expect player.press("{"d".repeat(13)}{right}w{up.repeat(3)}").contains("198°, 1.40 km, +43 on")
+  expect player.press("[[").contains("198°, 1.40 km, +76 on the dial")
+}
+
+test "each day has its own pages, and dusk closes the notebook" {
+  var player = three_pages()
+  dusk = player.press(each("ey", "zzzzzzz"))
+  expect dusk.contains("Dusk on day 1") and player.press("n") == dusk
+  expect player.press("\rn").contains("no pages")
+  expect player.press("z\tzn").contains("page 1 of 1") and player.screen() == player.press("[")
+}
+
+test "answering no to a question leaves the notebook as it was" {
+  var player = three_pages()
+  page = player.screen()
+  expect player.press("en") == page and player.press("q{escape}") == page
+}
+
+test "the line of keys offers the notebook, and fits" {
+  var player = Game(:meadow, 7)
+  for (keys, offer) in [("", "n notebook"), ("zz2z", "n notebook"), ("n", "[] turn")] {
+    expect has_all(player.press(keys).lines()[23], [offer, "q leave"])
+  }
 }

@@ -32,6 +32,14 @@ pub fn show(edit app: App) {
 fn is_typed(char: Char) -> Bool { ui.is_pressed(:char(char)) }
 
 fn play(edit app: App) {
+  // Any key clears the notice that there are no pages, and then does what it usually does.
+  if app.was_refused_page {
+    ui.intercept_keys(_ => {
+      app.dismiss_refusal()
+      false
+    })
+  }
+
   if app.is_in_menu {
     menu(edit app)
   } else {
@@ -103,18 +111,19 @@ fn daytime(edit app: App) {
   })
 
   ui.label(" {advice(app)}", style: plain)
-  key_line([
-    ("1-6", "follow"),
-    ("Esc", "back"),
-    ("←→↑↓", "aim"),
-    ("Space", "mark"),
-    ("z", "wait"),
-    ("e", "dusk"),
-    ("?", "help"),
-    ("q", "leave"),
-  ])
+  key_line(
+    comb_keys(app) + [
+      ("←→↑↓", "aim"),
+      ("Space", "mark"),
+      ("z", "wait"),
+      ("e", "dusk"),
+      ("?", "help"),
+      ("q", "leave"),
+    ]
+  )
 
   watching_keys(edit app)
+  reading_keys(edit app)
   marking_keys(edit app)
   if is_typed('z') { app.wait_an_hour() }
   if is_typed('p') { app.toggle_pause() }
@@ -124,13 +133,26 @@ fn daytime(edit app: App) {
   }
 }
 
+// The line of keys has room for only those that suit what the comb is showing.
+fn comb_keys(app: App) -> List<(Str, Str)> {
+  if app.open_page is not none { return [("[]", "turn"), ("n", "close")] }
+  if app.tracing is not none { return [("Esc", "back"), ("n", "notebook")] }
+  [("1-6", "follow"), ("n", "notebook")]
+}
+
 fn watching_keys(edit app: App) {
   for bee, digit in "123456".char_list() {
     if is_typed(digit) { app.follow(bee) }
   }
 
   if ui.is_pressed(:tab) { app.follow_next() }
-  if ui.is_pressed(:escape) { app.stop_following() }
+}
+
+fn reading_keys(edit app: App) {
+  if is_typed('n') { app.toggle_notebook() }
+  if is_typed('[') { app.turn_page(-1) }
+  if is_typed(']') { app.turn_page(1) }
+  if ui.is_pressed(:escape) { app.step_back() }
 }
 
 // Each key turns the aim by some degrees, or moves it out by some meters.
@@ -155,12 +177,20 @@ fn marking_keys(edit app: App) {
 }
 
 fn advice(app: App) -> Text {
+  if app.was_refused_page and not app.has_pages() {
+    return "There are no pages today. Follow a dancer until one of her runs ends."
+  }
+
   if app.is_paused {
     return "Paused. You can still aim and mark. Press p to go on."
   }
 
   if app.season.markers_left() == 0 {
     return "Every marker is out. Press e to end the day, or u to take one back."
+  }
+
+  if app.open_page is not none {
+    return "A page holds for where the sun was. The bees dance on, and Tab finds a dancer."
   }
 
   if app.tracing is some(tracing) {
@@ -204,10 +234,14 @@ fn map_half(app: App) {
 fn comb_half(app: App) {
   (colony, level) = (app.season.colony, app.season.level())
   ui.column(width: :fill, () => {
-    if app.tracing is some(tracing) {
-      chalk = app.notebook.chalk_of(tracing)
+    if app.chalk() is some(chalk) {
       pane((edit sketch) => {
-        comb_view.draw_close_up(edit sketch, tracing, chalk, colony.now)
+        if app.open_page is some(index) {
+          comb_view.draw_page(edit sketch, app.notebook, index, level)
+        } else if app.tracing is some(tracing) {
+          comb_view.draw_close_up(edit sketch, tracing, chalk, colony.now)
+        }
+
         if help_on(level) is :needle {
           comb_view.draw_needle(edit sketch, app.aim_on_dial(), app.aim.distance)
         }

@@ -1,6 +1,6 @@
 // The state of the interface, and what the player can do to it. It knows nothing about the screen.
 import ./aim { Aim }
-import ./chalk { Chalk }
+import ./chalk { Chalk, Sheet }
 import ./colony { forager_count, is_real }
 import ./daylight { Millis }
 import ./geometry { Point }
@@ -25,8 +25,9 @@ pub type App {
   pub readonly is_paused: Bool = false,
   pub readonly tracing: Tracing? = none,
   pub readonly notebook: Notebook = Notebook.new(),
-  // This counts through all of the season's pages.
+  // These count through all of the season's pages.
   pub readonly open_page: Size? = none,
+  pub readonly pinned_pages: List<Size> = [],
   // The player has just asked for the notebook, and it had no page to open.
   pub readonly was_refused_page: Bool = false,
   pub readonly aim: Aim = Aim {},
@@ -103,7 +104,11 @@ pub fn App.leave_season(edit self) {
 
 fn App.reset_tools(edit self) {
   (@popup, @is_paused, @tracing, @aim, @choice) = (none, false, none, Aim {}, 0)
-  (@open_page, @was_refused_page) = (none, false)
+  @put_notebook_away()
+}
+
+fn App.put_notebook_away(edit self) {
+  (@open_page, @pinned_pages, @was_refused_page) = (none, [], false)
 }
 
 pub fn App.is_clock_running(self) -> Bool {
@@ -128,7 +133,7 @@ pub fn App.wait_an_hour(edit self) {
 // Brings the notebook up to date, after time has passed.
 fn App.catch_up(edit self, since: Millis) {
   if @tracing is some(tracing) { @notebook.record(tracing, since, @season.colony.now) }
-  if @season.phase is not :daytime { (@open_page, @was_refused_page) = (none, false) }
+  if @season.phase is not :daytime { @put_notebook_away() }
 }
 
 // Does nothing if that bee isn't dancing.
@@ -174,6 +179,28 @@ pub fn App.turn_page(edit self, step: Int) {
   if @notebook.pages.get(index) is some(page) and @can_read(page) { @open_page = index }
 }
 
+pub fn App.toggle_pin(edit self) {
+  open = @open_page else return
+  if @pinned_pages.has(open) {
+    @pinned_pages.retain(index => index != open)
+  } else {
+    @pinned_pages.push(open)
+  }
+}
+
+// This is none while the notebook is closed.
+pub fn App.sheet(self) -> Sheet? {
+  open = try @open_page
+  page = @notebook.pages[open]
+  others = @pinned_pages.filter(index => index != open)
+  Sheet {
+    chalk: page.chalk(),
+    heading: @notebook.heading(open),
+    is_pinned: @pinned_pages.has(open),
+    behind: others.map(index => @notebook.pages[index].chalk().turned_to(page.time())),
+  }
+}
+
 pub fn App.move_aim(edit self, degrees: Int, meters: Int) { @aim = @aim.moved(degrees, meters) }
 
 // Where the aim falls on the comb's dial. It goes by the sun that the chalk was drawn under, or a
@@ -215,7 +242,8 @@ pub fn App.take_back_marker(edit self) {
 }
 
 pub fn App.end_day(edit self) {
-  (@popup, @open_page, @was_refused_page) = (none, none, false)
+  @popup = none
+  @put_notebook_away()
   @season.end_day()
 }
 

@@ -3,7 +3,7 @@
 import ./dance { Run }
 import ./daylight { Millis, sun_at }
 import ./flowers { Flower }
-import ./geometry { Angle }
+import ./geometry { Angle, turn }
 import ./levels { Level }
 
 pub data Chalk { bee: Size, pollen: Flower, runs: List<Run> = [] }
@@ -19,3 +19,16 @@ pub fn Chalk.suns_seen(self, level: Level) -> (Angle, Angle)? {
   if not (level.shows_sun(first.start) and level.shows_sun(last.start)) { return none }
   (sun_at(first.start), sun_at(last.start))
 }
+
+// The same runs, as she would have danced them at another time.
+pub fn Chalk.turned_to(self, time: Millis) -> Chalk {
+  runs = @runs.map(run => {
+    Run { ..run, start: time, angle: turn(run.angle, sun_at(run.start) - sun_at(time)) }
+  })
+
+  Chalk { ..self, runs }
+}
+
+// All that's drawn on the dial for an open page. `behind` has the other pinned pages, turned to
+// this one's sun.
+pub data Sheet { chalk: Chalk, heading: Text, is_pinned: Bool, behind: List<Chalk> }

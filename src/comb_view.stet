@@ -1,12 +1,11 @@
 // The left half of the screen, which shows the comb.
 import extra/tui { Style }
-import ./chalk { Chalk }
+import ./chalk { Chalk, Sheet }
 import ./colony { Colony, forager_count }
 import ./comb_art
 import ./daylight { Millis, clock_text }
 import ./flowers { Flower }
 import ./levels { Level }
-import ./notebook { Notebook }
 import ./palette { caption, faint, sunlit }
 import ./sketch { Ink, Sketch, Spot }
 import ./tracing { Tracing }
@@ -16,6 +15,7 @@ pub const dial_span = 2400
 
 const dial = Ink { color: :rgb(165, 150, 120), layer: 3 }
 const fresh_chalk = Ink { color: :rgb(225, 235, 245), layer: 4 }
+const pinned_chalk = Ink { color: :rgb(130, 140, 155), layer: 3, is_dim: true }
 
 // Where each forager dances, as shares of the comb's width and height.
 const dance_spots: [(F64, F64); forager_count] = [
@@ -56,7 +56,7 @@ pub fn draw_close_up(edit sketch: Sketch, tracing: Tracing, chalk: Chalk, now: M
   comb_art.draw_crowd(edit sketch, 7, radius * 0.4, now)
   sketch.darken(center, radius)
   draw_dial(edit sketch, speed)
-  draw_chalk(edit sketch, chalk, speed)
+  draw_chalk(edit sketch, chalk, fresh_chalk, speed)
   draw_notes(edit sketch, chalk, tracing.dance.level)
 
   runs = tracing.dance.runs
@@ -70,24 +70,26 @@ pub fn draw_close_up(edit sketch: Sketch, tracing: Tracing, chalk: Chalk, now: M
 }
 
 // A page of the notebook, which is the close-up without the bees.
-pub fn draw_page(edit sketch: Sketch, notebook: Notebook, index: Size, level: Level) {
+pub fn draw_page(edit sketch: Sketch, sheet: Sheet, level: Level) {
   speed = sketch.radius() / F64(dial_span)
   comb_art.draw_wax(edit sketch, sketch.radius() * 0.26)
   sketch.darken(sketch.center(), sketch.radius())
   draw_dial(edit sketch, speed)
 
-  chalk = notebook.pages[index].chalk()
-  draw_chalk(edit sketch, chalk, speed)
-  draw_notes(edit sketch, chalk, level)
-  write_right(edit sketch, 0, notebook.heading(index))
+  for other in sheet.behind { draw_chalk(edit sketch, other, pinned_chalk, speed) }
+  draw_chalk(edit sketch, sheet.chalk, fresh_chalk, speed)
+  draw_notes(edit sketch, sheet.chalk, level)
+  write_right(edit sketch, 0, sheet.heading)
+  if sheet.is_pinned { write_right(edit sketch, sketch.rows - 1, "pinned") }
 }
 
-fn draw_chalk(edit sketch: Sketch, chalk: Chalk, speed: F64) {
-  // The ends of the runs are what the player averages, so not even the dancer covers them.
-  pollen = Ink { color: palette.color_of(chalk.pollen), layer: 7 }
+fn draw_chalk(edit sketch: Sketch, chalk: Chalk, ink: Ink, speed: F64) {
+  // The ends of the runs are what the player averages, so no line covers them, and nor does the
+  // dancer.
+  pollen = Ink { ..ink, color: palette.color_of(chalk.pollen), layer: ink.layer + 3 }
   for run in chalk.runs {
     tip = sketch.center().toward(F64(run.angle), speed * F64(run.duration))
-    sketch.line(sketch.center(), tip, fresh_chalk)
+    sketch.line(sketch.center(), tip, ink)
     sketch.ring(tip, sketch.radius() * 0.02, pollen)
   }
 }

@@ -1,11 +1,12 @@
 // Reads the comb back from the screen. The claims stop at a dance's runs, and these are what the
 // player has to go by. On the dial, "north" is up and a meter is a millisecond.
-import ./dance { Dance }
-import ./daylight { hour }
+import ./dance { Dance, Run }
+import ./daylight { hour, sun_at }
 import ./flowers { Patch }
 import ./game { Game, half }
 import ./geometry { Point, nearest, origin, turn, turn_between }
 import ./levels { Level }
+import ./notebook { three_pages }
 import ./ruler { Reading, glyphs_of }
 import ./season { season_among }
 
@@ -62,8 +63,7 @@ test "each run is chalked at its own angle and length, and timed" {
   // A small ring marks the end of each run.
   tips = dance.runs.map(run => origin.toward(run.angle, run.duration))
   rings = comb.dots(palette.color_of(:borage))
-  expect tips.all(tip => is_near_any(tip, rings, 50 + within_a_cell))
-  expect rings.all(dot => is_near_any(dot, tips, 50 + within_a_cell))
+  expect are_ringed(tips, rings)
 
   lines = dance.runs.flat_map(run => {
     List.filled_by(51, step => origin.toward(run.angle, run.duration * step / 50))
@@ -145,4 +145,43 @@ test "chalk that was drawn as the clouds came over keeps its time, and doesn't g
   average = dance.runs.sum(run => run.start) / dance.runs.size
   expect comb.contains("seen at") and not comb.contains("sun was")
   expect comb.lines()[19].starts_with(clock_text(average))
+}
+
+// Whether there are dots around each of these tips, and nowhere else.
+fn are_ringed(tips: [Point], dots: [Point]) -> Bool {
+  tips.all(tip => is_near_any(tip, dots, 50 + within_a_cell))
+    and dots.all(dot => is_near_any(dot, tips, 50 + within_a_cell))
+}
+
+fn tips_at(angles: [Int], runs: [Run]) -> List<Point> {
+  List.filled_by(runs.size, i => origin.toward(turn(0, angles[i]), runs[i].duration))
+}
+
+test "pinned pages are drawn fainter, turned, and with tips in their own pollen's color" {
+  var player = three_pages(large)
+  pages = copy player.app.notebook.pages
+  (lime, blue) = (palette.color_of(:lime), palette.color_of(:borage))
+  expect read_dial(edit player).dots(pinned_chalk.color).is_empty()
+
+  _ = player.press("k[k[k")
+  comb = read_dial(edit player)
+  own = tips_at([75, 80, 80], pages[0].chalk().runs)
+  third = tips_at([79, 70, 78, 71, 71, 77, 82], pages[2].chalk().runs)
+  runs = pages[1].chalk().runs
+  second = tips_at(runs.map(run => run.angle + sun_at(run.start) - 122), runs)
+  expect are_ringed(
+    own,
+    comb.places(glyph => glyph.is_dots() and glyph.color == lime and not glyph.is_dim),
+  )
+  expect are_ringed(own + third, comb.dots(lime)) and are_ringed(second, comb.dots(blue))
+  expect comb.glyphs.all(
+    glyph => glyph.is_dim or (glyph.color != blue and glyph.color != pinned_chalk.color)
+  )
+  expect second.all(
+    tip => is_near_any(middle_of([origin, tip]), comb.dots(pinned_chalk.color), within_a_cell)
+  )
+
+  // They aren't drawn in close-up.
+  _ = player.press("\t")
+  expect read_dial(edit player).dots(pinned_chalk.color).is_empty()
 }

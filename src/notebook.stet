@@ -11,6 +11,9 @@ pub type Page { tracing: Tracing, runs: List<Run> }
 pub fn Page.day(self) -> Day { @tracing.dance.visit.day }
 pub fn Page.chalk(self) -> Chalk { @tracing.chalk(@runs) }
 
+// The page's sun is the sun at this time.
+pub fn Page.time(self) -> Millis { @chalk().time() else panic("a page has a run") }
+
 // The pages are in the order that they were begun.
 pub type Notebook { pub readonly pages: List<Page> = [] }
 

@@ -1,10 +1,10 @@
-import ./daylight { hour, minute }
+import ./daylight { clock_text, hour, minute, sun_at }
 import ./game { Game, right, up }
 import ./geometry { turn_between }
 
 const escape = "\x1b"
 
-fn at(hours: Int, minutes: Int = 0) -> Millis { (hours - 6) * hour + minutes * minute }
+fn time_at(hours: Int, minutes: Int = 0) -> Millis { (hours - 6) * hour + minutes * minute }
 
 test "a run is written down as it ends, and not a millisecond sooner, and only once" {
   var player = Game(:meadow, 7)
@@ -21,11 +21,11 @@ test "a run is written down as it ends, and not a millisecond sooner, and only o
 
 test "following a dance again brings its chalk back, without the runs that were missed" {
   var player = Game(:meadow, 7)
-  player.wait_until(at(8))
+  player.wait_until(time_at(8))
   _ = player.press("6")
-  player.wait_until(at(8, 8))
+  player.wait_until(time_at(8, 8))
   _ = player.press(escape)
-  player.wait_until(at(8, 23))
+  player.wait_until(time_at(8, 23))
   expect player.press("6").contains(" 1.6 s")
 
   screen = player.press("z")
@@ -110,9 +110,9 @@ test "n and Esc go back to the whole comb, and following a dancer closes the not
 
 test "the clock runs while I read, and the runs that end then aren't written down" {
   var player = Game(:meadow, 7)
-  player.wait_until(at(8))
+  player.wait_until(time_at(8))
   _ = player.press("6")
-  player.wait_until(at(8, 8))
+  player.wait_until(time_at(8, 8))
   _ = player.press("n")
   expect has_all(player.watch(6s), ["08:23", "page 1 of 1"])
   expect has_all(player.press("6zn"), ["page 1 of 1", " 6 clover ", "  1.6 1.6 1.7 s"])
@@ -141,7 +141,68 @@ test "answering no to a question leaves the notebook as it was" {
 
 test "the line of keys offers the notebook, and fits" {
   var player = Game(:meadow, 7)
-  for (keys, offer) in [("", "n notebook"), ("zz2z", "n notebook"), ("n", "[] turn")] {
+  for (keys, offer) in [("", "n notebook"), ("zz2z", "n notebook"), ("n", "[] turn  k pin")] {
     expect has_all(player.press(keys).lines()[23], [offer, "q leave"])
   }
+}
+
+fn angles_behind(player: Game) -> List<List<Int>> {
+  (player.app.sheet() else panic("a page is open")).behind.map(chalk => angles(chalk.runs))
+}
+
+test "other pinned pages are turned to the open page's sun" {
+  var player = three_pages()
+  pages = player.app.notebook.pages
+  expect sun_at(pages[0].time()) == 122 and sun_at(pages[2].time()) == 155
+  expect player.press("[[k").contains("pinned") and angles_behind(player).is_empty()
+
+  screen = player.press("]]")
+  expect not screen.contains("pinned") and screen.contains(" 1.4 1.5 1.4 1.5 1.4 1.5 1.5 s")
+  expect player.app.chalk().map(chalk => angles(chalk.runs)) == [51, 40, 46, 38, 36, 40, 43]
+  expect angles_behind(player) == [[40, 47, 49]]
+
+  _ = player.press("k[[")
+  expect player.app.chalk().map(chalk => angles(chalk.runs)) == [75, 80, 80]
+  expect angles_behind(player) == [[79, 70, 78, 71, 71, 77, 82]]
+}
+
+test "a pin lasts until it's taken out or the day ends, and k does nothing without a page" {
+  var player = three_pages()
+  page = player.screen()
+  expect player.press("knkn").contains("pinned") and player.press("k") == page
+  _ = player.press("key\rz\tzn")
+  expect not player.screen().contains("pinned") and angles_behind(player).is_empty()
+}
+
+// Waits for a dance that begins at this time or later, and follows it.
+fn follow_new_dance(edit player: Game, time: Millis) {
+  for now in time..daylight.dusk by daylight.tick {
+    player.wait_until(now)
+    for bee in 0..6 {
+      if player.app.season.colony.dance_of(bee)?.runs.first()?.start == now {
+        _ = player.press("{bee + 1}")
+        return
+      }
+    }
+  }
+
+  panic("nobody danced")
+}
+
+test "a page that was seen under cloud never gives the sun" {
+  var player = Game(:moor, each(1, 2, 7))
+  player.wait_until(time_at(6, 30))
+  _ = player.press("\t")
+  player.wait_until(time_at(6, 55))
+  expect has_all(player.press("nkn"), ["06:55", "runs err by"])
+  follow_new_dance(edit player, time_at(7))
+  player.wait_until(time_at(8, 30))
+  _ = player.press(escape)
+  player.wait_until(time_at(9, 30))
+
+  screen = player.press("n")
+  page = player.app.notebook.pages[1]
+  expect page.runs.all(run => time_at(7) <= run.start < time_at(9))
+  expect has_all(screen, ["☼ sun 142°", "page 2 of 2", "seen at", clock_text(page.time())])
+  expect angles_behind(player).size == 1 and screen.count("°") == 2  // The other is the aim's.
 }

@@ -3,7 +3,7 @@ import extra/tui { Color }
 import ./geometry { Point, nearest, turn, turn_between }
 import ./sketch { Spot }
 
-pub data Glyph { char: Char, color: Color, spot: Spot }
+pub data Glyph { char: Char, color: Color, is_dim: Bool, spot: Spot }
 
 // What's drawn between the header and the lines at the foot, in these columns.
 pub fn glyphs_of(frame: tui.Frame, first_column: Size, end_column: Size) -> List<Glyph> {
@@ -14,7 +14,7 @@ pub fn glyphs_of(frame: tui.Frame, first_column: Size, end_column: Size) -> List
       for char in run.text.chars {
         if first_column <= column < end_column and 1 <= row < frame.rows - 1 {
           spot = Spot { x: F64(column * 2) + 0.5, y: F64(row * 4) + 1.5 }
-          glyphs.push(Glyph { char, color: run.style.color, spot })
+          glyphs.push(Glyph { char, color: run.style.color, is_dim: run.style.dim, spot })
         }
 
         column += 1

@@ -125,6 +125,7 @@ fn daytime(edit app: App) {
   watching_keys(edit app)
   reading_keys(edit app)
   marking_keys(edit app)
+  if is_typed('k') { app.toggle_pin() }
   if is_typed('z') { app.wait_an_hour() }
   if is_typed('p') { app.toggle_pause() }
   if is_typed('q') { app.popup = :giving_up }
@@ -135,7 +136,7 @@ fn daytime(edit app: App) {
 
 // The line of keys has room for only those that suit what the comb is showing.
 fn comb_keys(app: App) -> List<(Str, Str)> {
-  if app.open_page is not none { return [("[]", "turn"), ("n", "close")] }
+  if app.open_page is not none { return [("[]", "turn"), ("k", "pin"), ("n", "close")] }
   if app.tracing is not none { return [("Esc", "back"), ("n", "notebook")] }
   [("1-6", "follow"), ("n", "notebook")]
 }
@@ -190,7 +191,7 @@ fn advice(app: App) -> Text {
   }
 
   if app.open_page is not none {
-    return "A page holds for where the sun was. The bees dance on, and Tab finds a dancer."
+    return "Pin a page to see its runs on the others, turned to allow for the sun."
   }
 
   if app.tracing is some(tracing) {
@@ -236,8 +237,8 @@ fn comb_half(app: App) {
   ui.column(width: :fill, () => {
     if app.chalk() is some(chalk) {
       pane((edit sketch) => {
-        if app.open_page is some(index) {
-          comb_view.draw_page(edit sketch, app.notebook, index, level)
+        if app.sheet() is some(sheet) {
+          comb_view.draw_page(edit sketch, sheet, level)
         } else if app.tracing is some(tracing) {
           comb_view.draw_close_up(edit sketch, tracing, chalk, colony.now)
         }

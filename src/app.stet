@@ -5,7 +5,7 @@ import ./colony { forager_count, is_real }
 import ./daylight { Millis }
 import ./geometry { Point }
 import ./levels { Level }
-import ./markers { Marker }
+import ./markers { Marker, Source }
 import ./notebook { Notebook, Page }
 import ./season { Season }
 import ./tracing { Tracing }
@@ -197,6 +197,7 @@ pub fn App.sheet(self) -> Sheet? {
     chalk: page.chalk(),
     heading: @notebook.heading(open),
     is_pinned: @pinned_pages.has(open),
+    is_marked: not @season.markers.of_page(open).is_empty(),
     behind: others.map(index => @notebook.pages[index].chalk().turned_to(page.time())),
   }
 }
@@ -215,17 +216,25 @@ pub fn App.chalk(self) -> Chalk? {
   @notebook.chalk_of(try @tracing)
 }
 
+// A marker belongs to the page that's open, or whose dance is in close-up.
+fn App.marker_source(self) -> Source? {
+  page = try (@open_page else @notebook.page_of(try @tracing))
+  Source { page, pollen: @notebook.pages[page].chalk().pollen }
+}
+
 // The advice line already says when the markers have run out.
 pub fn App.place_marker(edit self) {
   // The marker goes where it was aimed, from where the hives stand today.
   spec aimed = (old @season).hives().toward(old @aim.bearing, old @aim.distance)
+  spec source = (old self).marker_source()
   claim if old @season.phase == :daytime and old @season.markers_left() > 0 {
-    @season.markers.all == old @season.markers.all + [Marker { place: aimed, day: @season.day() }]
+    @season.markers.all
+      == old @season.markers.all + [Marker { place: aimed, day: @season.day(), source }]
   } else {
     @season.markers.all == old @season.markers.all
   }
 
-  _ = @season.mark(@aim.place(@season.hives()))
+  _ = @season.mark(@aim.place(@season.hives()), @marker_source())
 }
 
 pub fn App.take_back_marker(edit self) {

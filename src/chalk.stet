@@ -31,4 +31,10 @@ pub fn Chalk.turned_to(self, time: Millis) -> Chalk {
 
 // All that's drawn on the dial for an open page. `behind` has the other pinned pages, turned to
 // this one's sun.
-pub data Sheet { chalk: Chalk, heading: Text, is_pinned: Bool, behind: List<Chalk> }
+pub data Sheet {
+  chalk: Chalk,
+  heading: Text,
+  is_pinned: Bool,
+  is_marked: Bool,
+  behind: List<Chalk>,
+}

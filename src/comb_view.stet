@@ -80,6 +80,7 @@ pub fn draw_page(edit sketch: Sketch, sheet: Sheet, level: Level) {
   draw_chalk(edit sketch, sheet.chalk, fresh_chalk, speed)
   draw_notes(edit sketch, sheet.chalk, level)
   write_right(edit sketch, 0, sheet.heading)
+  if sheet.is_marked { write_right(edit sketch, sketch.rows - 2, "marked") }
   if sheet.is_pinned { write_right(edit sketch, sketch.rows - 1, "pinned") }
 }
 

@@ -1,5 +1,5 @@
 // The player's markers, and what the beekeeper finds when walking out to them at dusk.
-import ./flowers { Day, Patch }
+import ./flowers { Day, Flower, Patch }
 import ./geometry { Meters, Point }
 
 // The jars of honey that a marker earns by finding a patch.
@@ -8,7 +8,10 @@ pub const finders_reward = 10
 // `near_miss` is bare ground with a blooming patch within twice the marker's reach.
 pub type Outcome = unchecked | found(Patch) | already_found(Patch) | near_miss | bare
 
-pub data Marker { place: Point, day: Day, outcome: Outcome = :unchecked }
+// The page of the notebook that a marker belongs to. It has no say in how the marker is judged.
+pub data Source { page: Size, pollen: Flower }
+
+pub data Marker { place: Point, day: Day, outcome: Outcome = :unchecked, source: Source? = none }
 
 pub type Markers { pub readonly all: List<Marker> }
   // No patch rewards two markers.
@@ -26,10 +29,10 @@ pub type Markers { pub readonly all: List<Marker> }
 
 pub fn Markers.new() -> Markers { Markers { all: [] } }
 
-pub fn Markers.add(edit self, place: Point, day: Day) {
-  claim @all == old @all + [Marker { place, day }]
+pub fn Markers.add(edit self, place: Point, day: Day, source: Source? = none) {
+  claim @all == old @all + [Marker { place, day, source }]
 
-  @all.push(Marker { place, day })
+  @all.push(Marker { place, day, source })
 }
 
 // Takes back the latest marker, unless it has been checked.
@@ -44,6 +47,10 @@ pub fn Markers.take_back(edit self) -> Bool {
 
 pub fn Markers.has_found(self, patch: Patch) -> Bool {
   @all.any(marker => marker.outcome == :found(patch))
+}
+
+pub fn Markers.of_page(self, page: Size) -> List<Marker> {
+  @all.filter(marker => marker.source?.page == page)
 }
 
 pub fn Markers.reward(self) -> Int {
@@ -90,6 +97,7 @@ pub fn Markers.check(edit self, patches: [Patch], reach: Meters) {
     if before.outcome is :unchecked {
       @all[i].place == before.place
         and @all[i].day == before.day
+        and @all[i].source == before.source
         and is_fair(@all[i], @all[..i], patches, reach)
     } else {
       @all[i] == before

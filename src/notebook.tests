@@ -1,8 +1,14 @@
+import extra/tui { Color }
 import ./daylight { clock_text, hour, minute, sun_at }
-import ./game { Game, right, up }
+import ./game { Game, down, right, up }
 import ./geometry { turn_between }
+import ./palette
+import ./ruler { glyphs_of }
 
 const escape = "\x1b"
+
+// These turn the aim to 198°, 1.40 km.
+const aim_at_lime = "{"d".repeat(13)}{right}w{up.repeat(3)}"
 
 fn time_at(hours: Int, minutes: Int = 0) -> Millis { (hours - 6) * hour + minutes * minute }
 
@@ -121,7 +127,7 @@ test "the clock runs while I read, and the runs that end then aren't written dow
 
 test "the aim falls on the dial by the open page's sun" {
   var player = three_pages()
-  expect player.press("{"d".repeat(13)}{right}w{up.repeat(3)}").contains("198°, 1.40 km, +43 on")
+  expect player.press(aim_at_lime).contains("198°, 1.40 km, +43 on")
   expect player.press("[[").contains("198°, 1.40 km, +76 on the dial")
 }
 
@@ -205,4 +211,49 @@ test "a page that was seen under cloud never gives the sun" {
   expect page.runs.all(run => time_at(7) <= run.start < time_at(9))
   expect has_all(screen, ["☼ sun 142°", "page 2 of 2", "seen at", clock_text(page.time())])
   expect angles_behind(player).size == 1 and screen.count("°") == 2  // The other is the aim's.
+}
+
+// The colors of the map's markers, from north to south. The top row has a count.
+fn marker_colors(edit player: Game) -> List<Color> {
+  glyphs_of(player.frame(), 40, 80)
+    .filter(glyph => glyph.char == '▲' and glyph.spot.y > 6.0)
+    .map(glyph => glyph.color)
+}
+
+// Whether each of the three pages says "marked". This leaves the last one open.
+fn pages_marked(edit player: Game) -> List<Bool> {
+  ["[[", "]", "]"].map(keys => player.press(keys).contains("marked"))
+}
+
+test "a marker belongs to the open page, until it's taken back" {
+  var player = three_pages()
+  _ = player.press("{aim_at_lime} ")
+  expect marker_colors(edit player) == [palette.color_of(:lime)]
+  expect pages_marked(edit player) == [false, false, true]
+  _ = player.press("u")
+  expect pages_marked(edit player) == [false, false, false]
+
+  // A page stays marked while it has any.
+  _ = player.press("  u")
+  expect pages_marked(edit player) == [false, false, true]
+  expect player.press("ey").contains("lime, in full bloom, 35 m off")
+    and player.app.season.markers.reward() == 10
+  expect has_all(player.press("{down}\rn"), ["day 2", "no pages"])
+}
+
+test "a marker belongs to the page of the dance in close-up, and others are plain" {
+  var player = Game(:meadow, 7)
+
+  // The second is placed before any of her runs has ended, and the third after she has gone.
+  _ = player.press("pzz ww2 zww ")
+  expect marker_colors(edit player) == [palette.color_of(:lime), palette.cream, palette.cream]
+  expect player.press("n").contains("marked") and not player.press("u").contains("marked")
+}
+
+test "a marker finds a patch whatever its own pollen" {
+  var player = three_pages()
+  _ = player.press("[{aim_at_lime} ")
+  expect marker_colors(edit player) == [palette.color_of(:borage)]
+  expect player.press("ey").contains("lime, in full bloom, 35 m off")
+    and player.app.season.markers.reward() == 10
 }

@@ -6,7 +6,7 @@ import ./daylight { dusk, hour, tick }
 import ./flowers { Day, Patch }
 import ./geometry { Angle, Point, origin }
 import ./levels { Level }
-import ./markers { Marker, Markers, is_fair, is_found_by }
+import ./markers { Marker, Markers, Source, is_fair, is_found_by }
 
 pub type Phase = daytime | evening | over
 
@@ -55,10 +55,10 @@ pub type Season {
       marker.outcome is :unchecked or @markers.all.get(i) == marker
     }
   }
-  // Only the player adds or removes a marker, and nothing moves one.
+  // Only the player adds or removes a marker, and nothing moves one or gives it to another page.
   claim every method except [mark, take_back_marker] {
     @markers.all.size == old @markers.all.size and every i, marker in old @markers.all {
-      @markers.all[i].place == marker.place and @markers.all[i].day == marker.day
+      @markers.all[i] == Marker { ..marker, outcome: @markers.all[i].outcome }
     }
   }
   // No day has more markers than the level allows.
@@ -127,15 +127,19 @@ pub fn Season.todays_markers(self) -> List<Marker> {
 pub fn Season.markers_left(self) -> Int { @level().markers - @todays_markers().size }
 
 // Returns false if the day is over, or its markers are used up.
-pub fn Season.mark(edit self, place: Point) -> Bool {
+pub fn Season.mark(edit self, place: Point, source: Source? = none) -> Bool {
   claim result
     == (old @phase == :daytime
       and old @markers.all.count(marker => marker.outcome is :unchecked) < @level().markers)
   claim @markers.all
-    == if result { old @markers.all + [Marker { place, day: @day() }] } else { old @markers.all }
+    == if result {
+      old @markers.all + [Marker { place, day: @day(), source }]
+    } else {
+      old @markers.all
+    }
 
   if @phase is not :daytime or @markers_left() == 0 { return false }
-  @markers.add(place, @day())
+  @markers.add(place, @day(), source)
   true
 }
 

@@ -154,18 +154,23 @@ pub fn App.follow_next(edit self) {
 // Goes back to the whole comb.
 pub fn App.step_back(edit self) { (@tracing, @open_page) = (none, none) }
 
-// An earlier day's pages are shut away, since the hives may have moved.
+// By day, an earlier day's pages are shut away, since the hives may have moved.
 fn App.can_read(self, page: Page) -> Bool {
-  @season.phase is :daytime and page.day() == @season.day()
+  match @season.phase {
+    :daytime => page.day() == @season.day()
+    :evening => false
+    :over => true
+  }
 }
 
 pub fn App.has_pages(self) -> Bool { @notebook.pages.any(page => @can_read(page)) }
 
+// It opens at the newest page by day, and at the first once the season is over.
 pub fn App.toggle_notebook(edit self) {
   if @open_page is not none { return @step_back() }
 
-  if @notebook.pages.find_last_where(page => @can_read(page)) is some(index) {
-    (@tracing, @open_page) = (none, index)
+  if @notebook.pages.find_last_where(page => @can_read(page)) is some(newest) {
+    (@tracing, @open_page) = (none, if @season.phase is :over { 0 } else { newest })
   } else {
     @was_refused_page = true
   }
@@ -180,6 +185,7 @@ pub fn App.turn_page(edit self, step: Int) {
 }
 
 pub fn App.toggle_pin(edit self) {
+  if @season.phase is not :daytime { return }
   open = @open_page else return
   if @pinned_pages.has(open) {
     @pinned_pages.retain(index => index != open)

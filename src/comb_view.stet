@@ -95,7 +95,7 @@ fn draw_chalk(edit sketch: Sketch, chalk: Chalk, ink: Ink, speed: F64) {
   }
 }
 
-// Draws the run that a bee would make for the place that's aimed at.
+// Draws the run that a bee would make for a place: the one that's aimed at, or the true one.
 pub fn draw_needle(edit sketch: Sketch, degrees: Int, meters: Int) {
   length = sketch.radius() * F64(meters) / F64(dial_span)
   tip = sketch.center().toward(F64(degrees), length)

@@ -6,7 +6,7 @@ import ./flowers { Patch }
 import ./game { Game, half }
 import ./geometry { Point, nearest, origin, turn, turn_between }
 import ./levels { Level }
-import ./notebook { three_pages }
+import ./notebook { season_over, three_pages }
 import ./ruler { Reading, glyphs_of }
 import ./season { season_among }
 
@@ -184,4 +184,17 @@ test "pinned pages are drawn fainter, turned, and with tips in their own pollen'
   // They aren't drawn in close-up.
   _ = player.press("\t")
   expect read_dial(edit player).dots(pinned_chalk.color).is_empty()
+}
+
+test "looking back, the dial shows the perfect run" {
+  var player = season_over((80, 24))
+  _ = player.press("n]]")
+
+  // The dial is inside a column of padding, and above four lines.
+  var center = Sketch.new(41, 18, :usual).center()
+  center = Spot { x: center.x + 2.0, y: center.y + 4.0 }
+  comb = Reading.by_rings(glyphs_of(player.frame(), 0, 43), dial.color, center, origin)
+  tips =
+    comb.places(glyph => glyph.char == '+' and glyph.color == palette.sky and glyph.spot.y < 76.0)
+  expect tips.size == 1 and tips[0].distance_to(origin.toward(44, 1425)) <= 160  // That's a cell.
 }

@@ -6,6 +6,7 @@ import ./daylight { sun_at }
 import ./flowers { Day, Patch }
 import ./geometry { Meters, Point }
 import ./markers { Marker }
+import ./notebook { Answer }
 import ./palette { caption, faint, sunlit }
 import ./season { Season }
 import ./sketch { Extent, Ink, Sketch, Spot }
@@ -65,7 +66,7 @@ pub fn draw_by_day(edit sketch: Sketch, season: Season, aim: Aim) {
     sketch.label(sun, " ☼ ", sunlit)
   }
 
-  draw_pointer(edit sketch, map, season.level().reach, aim.place(season.hives()))
+  draw_pointer(edit sketch, map, map.middle, aim.place(season.hives()), season.level().reach)
   draw_markers(edit sketch, map, season.markers.all, season.day())
   sketch.label(map.center, "⌂", sunlit)
 
@@ -78,7 +79,7 @@ pub fn draw_at_dusk(edit sketch: Sketch, season: Season, chosen: Point) {
   places = season.destinations().map(marker => marker.place) + [season.next_bloom()]
   map = Projection(sketch, season.hives(), span_for(places, season.hives()))
   draw_compass(edit sketch, map)
-  draw_pointer(edit sketch, map, season.level().reach, chosen)
+  draw_pointer(edit sketch, map, map.middle, chosen, season.level().reach)
 
   bloom = map.spot(season.next_bloom())
   sketch.line(map.center, bloom, Ink { color: palette.cream, layer: 3 }, spacing: 2.0)
@@ -88,8 +89,9 @@ pub fn draw_at_dusk(edit sketch: Sketch, season: Season, chosen: Point) {
   sketch.label(map.center, "⌂", sunlit)
 }
 
-// The whole country at last, with the wagon's route and the patches that were missed.
-pub fn draw_revealed(edit sketch: Sketch, season: Season) {
+// The whole country at last, with the wagon's route and the patches that were missed. It points
+// to the open page's patch, from where the hives stood that day.
+pub fn draw_revealed(edit sketch: Sketch, season: Season, answer: Answer?) {
   proved require season.phase == :over
 
   patches = season.colony.around.patches.map(patch => patch.place)
@@ -106,6 +108,10 @@ pub fn draw_revealed(edit sketch: Sketch, season: Season) {
   }
 
   draw_route(edit sketch, map, stops, patches + misses)
+  if answer is some(open) {
+    draw_pointer(edit sketch, map, open.hives, open.patch, patch_radius)
+  }
+
   sketch.write(1, sketch.rows - 1, "✿ found  ○ missed  1-{season.day()} the hives", faint)
 }
 
@@ -156,11 +162,11 @@ fn draw_compass(edit sketch: Sketch, map: Projection) {
   }
 }
 
-// A line from the hives in the center to a place, and a circle as wide as a marker's reach.
-fn draw_pointer(edit sketch: Sketch, map: Projection, reach: Meters, place: Point) {
+// A line from the hives to a place, and a circle around it.
+fn draw_pointer(edit sketch: Sketch, map: Projection, hives: Point, place: Point, radius: Meters) {
   ink = Ink { color: palette.sky, layer: 4 }
-  sketch.line(map.center, map.spot(place), ink)
-  sketch.ring(map.spot(place), F64(reach) * map.scale, ink)
+  sketch.line(map.spot(hives), map.spot(place), ink)
+  sketch.ring(map.spot(place), F64(radius) * map.scale, ink)
 }
 
 // A later label covers an earlier one, so what the player can least do without is drawn last.

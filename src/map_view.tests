@@ -1,7 +1,9 @@
 // Reads the map back from the screen.
+import ./flowers { Flower }
 import ./game { Game, down }
 import ./geometry { Angle, compass_name, origin, turn, turn_between }
 import ./levels { Level }
+import ./notebook { season_over }
 import ./ruler { Reading, glyphs_of }
 import ./season { season_among }
 
@@ -337,4 +339,28 @@ test "hives that stood on a patch are numbered beside it, once for all their day
   row = lines.find_where(line => line.contains("✿")) else panic("the clover was found")
   column = lines[row].cut_text("✿").0.char_count()
   expect lines[row - 1].cut_text("2,3,4").0.char_count() == column - 2
+}
+
+test "looking back, the map points to the page's patch from that day's hives" {
+  (keys, flower) = each(("n]", Flower.borage), ("n]]", :lime))
+  var player = season_over(large)
+  expect glyphs_of(player.frame(), 43, 200).all(glyph => glyph.color != palette.sky)
+
+  _ = player.press(keys)
+  glyphs = glyphs_of(player.frame(), 43, 200)
+  patch = player.patches().first_where(patch => patch.flower == flower) else panic("it grows here")
+  symbol = glyphs.first_where(
+    glyph => glyph.char is '✿' | '○' and glyph.color == palette.color_of(flower)
+  ) else panic("it's drawn")
+  center = glyphs.first_where(glyph => glyph.char == '1')?.spot else panic("day 1 is drawn")
+  dots = (symbol.spot.x - center.x).hypot(symbol.spot.y - center.y)
+  map = Reading {
+    glyphs,
+    hives: origin,
+    center,
+    scale: F64(origin.distance_to(patch.place)) / dots,
+  }
+
+  expect map.points_at(patch.place, patch_radius)
+  expect map.dots(palette.sky).any(dot => origin.distance_to(dot) <= 2 * within_a_cell)
 }

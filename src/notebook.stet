@@ -1,8 +1,10 @@
 // The player's notebook, which has a page for each dance that was watched this season.
 import ./chalk { Chalk }
 import ./dance { Run }
-import ./daylight { Millis }
+import ./daylight { Millis, sun_at }
 import ./flowers { Day }
+import ./geometry { Angle, Meters, Point, turn_between }
+import ./season { Season }
 import ./tracing { Tracing }
 
 // The dance is private, since it knows where the patch is.
@@ -45,5 +47,29 @@ pub fn Notebook.record(edit self, tracing: Tracing, after: Millis, until: Millis
     page.runs = tracing.dance.runs.filter(run => page.runs.has(run) or ended.has(run))
   } else {
     @pages.push(Page { tracing, runs: ended })
+  }
+}
+
+// The truth about a page. `miss` is how far the nearest of its own markers was from the patch.
+pub data Answer { day: Day, hives: Point, patch: Point, sun: Angle, miss: Meters? }
+
+pub fn Answer.bearing(self) -> Angle { @hives.bearing_to(@patch) }
+pub fn Answer.distance(self) -> Meters { @hives.distance_to(@patch) }
+
+// The angle of a perfect run, by the page's sun.
+pub fn Answer.angle(self) -> Int { turn_between(@sun, @bearing()) }
+
+// This is the only way to a page's patch.
+pub fn Notebook.answer(self, index: Size, season: Season) -> Answer {
+  proved require season.phase == :over
+
+  page = @pages[index]
+  patch = page.tracing.dance.visit.patch.place
+  Answer {
+    day: page.day(),
+    hives: page.tracing.dance.hives,
+    patch,
+    sun: sun_at(page.time()),
+    miss: season.markers.of_page(index).map(marker => marker.place.distance_to(patch)).min(),
   }
 }

@@ -213,6 +213,13 @@ test "a page that was seen under cloud never gives the sun" {
   expect angles_behind(player).size == 1 and screen.count("°") == 2  // The other is the aim's.
 }
 
+// The same season when it's over, with the lime marked from page 3 and the hives moved there.
+pub fn season_over(size: (Int, Int) = (80, 24)) -> Game {
+  var player = three_pages(size)
+  _ = player.press("k[k]{aim_at_lime} ey{down}\rey")
+  player
+}
+
 // The colors of the map's markers, from north to south. The top row has a count.
 fn marker_colors(edit player: Game) -> List<Color> {
   glyphs_of(player.frame(), 40, 80)
@@ -256,4 +263,53 @@ test "a marker finds a patch whatever its own pollen" {
   expect marker_colors(edit player) == [palette.color_of(:borage)]
   expect player.press("ey").contains("lime, in full bloom, 35 m off")
     and player.app.season.markers.reward() == 10
+}
+
+test "once the season is over, each page gives the truth, in place of the report" {
+  var player = season_over()
+  report = player.screen()
+  expect report.contains("n notebook")
+  first = player.press("n")
+  expect has_all(first, ["page 1 of 3", "day 1:", " 2 lime ", "120-124°", "no marker"])
+  expect not first.contains("Dusk") and player.press("[") == first
+  expect has_all(player.press("]"), [
+    "page 2 of 3",
+    "day 1: the patch was at 278°, 1780 m",
+    "no marker",
+  ])
+
+  last = player.press("]")
+  expect has_all(last, ["page 3 of 3", "day 1: the patch was at 199°, 1425 m", "marker 35 m off"])
+  expect has_all(last, ["perfect run +44", "marked", " 1.4 1.5 1.4 1.5 1.4 1.5 1.5 s"])
+  expect player.press("]k") == last
+    and not last.contains("pinned")
+    and angles_behind(player).is_empty()
+  expect player.press(each("n", escape)) == report and player.press("n") == first
+}
+
+test "looking back goes through every day, from that day's hives" {
+  var player = three_pages()
+  _ = player.press("{aim_at_lime} ey{down}\r")
+  follow_new_dance(edit player, 0)
+  _ = player.press("zn  w ")
+
+  // The last dusk closes the page that was open.
+  expect player.press(each("e", "z".repeat(11))).contains("Dusk on day 2")
+  screen = player.press("n]]]")
+  (hives, patch) =
+    (player.app.season.hives(), player.app.notebook.pages[3].tracing.dance.visit.patch.place)
+  nearest = min(hives.toward(0, 1000).distance_to(patch), hives.toward(0, 1250).distance_to(patch))
+  expect has_all(screen, [
+    "page 1 of 1",
+    "day 2: the patch was at {hives.bearing_to(patch)}°, {hives.distance_to(patch)} m",
+    "marker {nearest} m off",
+  ])
+
+  expect has_all(player.press("["), ["page 3 of 3", "day 1:"])
+}
+
+test "a season with no pages says so at its end" {
+  var player = Game(:meadow, 7)
+  expect has_all(player.press("ey\reyn"), ["no pages", "A lean season"])
+  expect not player.press("\r\r").contains("no pages")
 }

@@ -1,10 +1,12 @@
 // The beekeeper's words at dusk, and at the end of the season.
 import extra/term_ui as ui
 import extra/tui { Style }
+import ./comb_view { signed }
 import ./country { max_later_scatter }
 import ./geometry { Point, compass_name }
 import ./map_view { kilometers }
 import ./markers { Marker, finders_reward }
+import ./notebook { Answer }
 import ./palette { bright, plain, quiet }
 import ./season { Season }
 
@@ -81,6 +83,19 @@ pub fn verdict(season: Season) {
   }
 
   entry("jars, for a goal of {level.goal}", "{season.honey()}", bright)
+}
+
+pub fn answer(truth: Answer) {
+  ui.label(
+    "day {truth.day}: the patch was at {truth.bearing()}°, {truth.distance()} m",
+    style: plain,
+  )
+  ui.label("perfect run {signed(truth.angle())}, with the sun at {truth.sun}°", style: Style {
+    ..plain,
+    color: palette.sky,
+  })
+
+  ui.label(truth.miss.map(meters => "marker {meters} m off") else "no marker", style: plain)
 }
 
 fn entry(what: Str, amount: Str, style: Style) {

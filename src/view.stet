@@ -2,11 +2,13 @@
 import extra/term_ui as ui
 import extra/tui { Key, Run, Style }
 import ./app { App, Popup }
+import ./chalk { Sheet }
 import ./comb_view
 import ./daylight { clock_text, sun_at, tick }
 import ./guide
-import ./levels { Help, help_on }
+import ./levels { Help, Level, help_on }
 import ./map_view
+import ./notebook { Answer }
 import ./palette { bright, plain, quiet }
 import ./report
 import ./season { Season }
@@ -14,6 +16,7 @@ import ./sketch { Sketch }
 
 const min_columns = 80
 const min_rows = 24
+const report_columns = 43
 
 // This runs again after every key or timer, so change the state only inside a handler.
 pub fn show(edit app: App) {
@@ -277,22 +280,47 @@ fn evening(edit app: App) {
 fn season_end(edit app: App) {
   proved require app.season.phase == :over
 
+  answer = app.open_page.map(index => app.notebook.answer(index, app.season))
   ui.row(height: :fill, () => {
-    report_half(app.season, () => {
-      report.verdict(app.season)
-      ui.text("Replay it with --seed {app.seed}", style: quiet)
-    })
+    if app.sheet() is some(sheet) and answer is some(truth) {
+      answer_half(sheet, truth, app.season.level())
+    } else {
+      report_half(app.season, () => {
+        report.verdict(app.season)
+        ui.text("Replay it with --seed {app.seed}", style: quiet)
+        if app.was_refused_page {
+          ui.label("There are no pages in the notebook.", style: plain)
+        }
+      })
+    }
 
-    pane((edit sketch) => map_view.draw_revealed(edit sketch, app.season))
+    pane((edit sketch) => map_view.draw_revealed(edit sketch, app.season, answer))
   })
 
-  key_line([("Enter", "back to the menu")])
+  if app.open_page is none {
+    key_line([("n", "notebook"), ("Enter", "back to the menu")])
+  } else {
+    key_line([("[]", "turn"), ("n", "close"), ("Enter", "back to the menu")])
+  }
 
+  reading_keys(edit app)
   if ui.is_pressed(:enter) or is_typed('q') { app.leave_season() }
 }
 
+fn answer_half(sheet: Sheet, answer: Answer, level: Level) {
+  ui.column(width: :fixed(report_columns), padding: (1, 0), () => {
+    pane((edit sketch) => {
+      comb_view.draw_page(edit sketch, sheet, level)
+      comb_view.draw_needle(edit sketch, answer.angle(), answer.distance())
+    })
+
+    ui.label(comb_view.timings(sheet.chalk), style: plain, align: :center)
+    report.answer(answer)
+  })
+}
+
 fn report_half(season: Season, rest: fn()) {
-  ui.column(width: :fixed(43), gap: 1, padding: (1, 1), () => {
+  ui.column(width: :fixed(report_columns), gap: 1, padding: (1, 1), () => {
     ui.column(() => report.days_results(season))
     ui.column(() => rest())
   })

@@ -12,6 +12,7 @@ It needs a UTF-8 terminal of at least 80 by 24, with a font that has braille. A 
 - **Angle.** Up on the comb means toward the sun. With the sun at 120°, a run at +30 points to 150°. The sun turns 15° an hour, and a day takes about five minutes.
 - **Time.** Each second of waggling is a kilometer.
 - **Runs.** Each is a little off, so take their middle. A bee makes 6 for a patch that's opening, 9 for one in full bloom, and 4 for one that's fading.
+- **The notebook.** Each dance that you watch gets a page, which keeps its chalk. Pin pages to see their runs over another's, turned to allow for the sun. Averaging them, and judging whether they're one patch, is up to you. A marker that you place with a page open, or its dance in close-up, has that pollen's color. When the season is over, each page shows where its patch really was.
 - **Dusk.** The first marker on each patch earns 10 jars of honey. Then move the hives to a marker, or stay. They gather most beside a full bloom, and the beekeeper says roughly where tomorrow's new patches will open.
 
 Gather the level's goal to win the season. There are four levels, each with wilder dancers and less help than the last.
@@ -19,6 +20,7 @@ Gather the level's goal to win the season. There are four levels, each with wild
 | Key | What it does |
 |-|-|
 | 1 to 6, Tab, Esc | follow a dancer, follow the next, go back to the whole comb |
+| n, [ ], k | open or close the notebook, turn its pages, pin or unpin one |
 | ← → ↑ ↓ | turn the aim 3°, or move it 50 m |
 | a d w s | turn the aim 15°, or move it 250 m |
 | Space, u | place a marker, take back the last |

@@ -56,6 +56,11 @@ const lessons: List<(Text, Text)> = [
       + "9 in full bloom, and 4 for a fading one.",
   ),
   (
+    "Pages",
+    "Each dance that you follow gets a page in the notebook. Pinned pages show on the open one, "
+      + "turned to its sun. A marker takes its page's color. After the season, pages show the truth.",
+  ),
+  (
     "Dusk",
     "The first marker on each patch earns 10 jars. Then move the hives to a marker. They "
       + "gather most beside a full bloom, and a patch that's opening today will be full tomorrow.",
@@ -64,6 +69,7 @@ const lessons: List<(Text, Text)> = [
 
 const keys: List<(Text, Text)> = [
   ("1-6 Tab", "follow a dancer, or the next one. Esc goes back to the comb"),
+  ("n [ ] k", "open or close the notebook, turn its pages, or pin one"),
   ("← → ↑ ↓", "turn the aim 3°, or move it 50 m"),
   ("a d w s", "turn the aim 15°, or move it 250 m"),
   ("Space u", "place a marker, or take back the last"),

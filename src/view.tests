@@ -305,12 +305,26 @@ test "nothing is cut short on the smallest screen" {
   var game = Game(each(Level.all), each(1, 2, 3))
   expect not game.press("?").contains("…") and not game.press("?").contains("…")
   for day in 1..=game.app.season.level().days {
-    for keys in ["z", "\t", "p", "pz"] { expect not game.press(keys).contains("…") }
+    for keys in ["z", "n", "\t", "p", "pz", "n", "k u"] {
+      expect not game.press(keys).contains("…")
+    }
 
     // Finding the opening patches, and then one more, makes for the longest evening.
     for patch in game.patches().filter(patch => patch.first_day == day) { game.mark(patch.place) }
     game.mark(game.patches()[0].place)
     expect not game.press("ey").contains("…")
+    if game.app.season.phase is :over {
+      for keys in ["n", "]", "]]]"] { expect not game.press(keys).contains("…") }
+    }
+
     expect not game.press("\r").contains("…")
+  }
+}
+
+test "help explains the notebook, and all of it is on the smallest screen" {
+  var game = Game()
+  screen = game.press("?")
+  for words in ["How to read", "gets a page", "the truth.", "n [ ] k", "Esc close", "╯"] {
+    expect screen.contains(words)
   }
 }

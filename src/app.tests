@@ -6,6 +6,8 @@ pub fn app_playing(take season: Season) -> App {
   App { chosen_level: season.level(), season, is_in_menu: false, seed: 0 }
 }
 
+pub fn replace_notebook(edit app: App, take notebook: Notebook) { app.notebook = notebook }
+
 // A season that's over, in a country where the hives stand among this many patches.
 fn finished(level: Level, patches: Size) -> Season {
   patch = Patch { flower: :clover, place: origin, first_day: 1 }

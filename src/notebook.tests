@@ -1,5 +1,9 @@
+import random
 import extra/tui { Color }
+import ./app { replace_notebook }
+import ./dance { Dance, Visit }
 import ./daylight { clock_text, hour, minute, sun_at }
+import ./flowers { Patch }
 import ./game { Game, down, right, up }
 import ./geometry { turn_between }
 import ./palette
@@ -312,4 +316,20 @@ test "a season with no pages says so at its end" {
   var player = Game(:meadow, 7)
   expect has_all(player.press("ey\reyn"), ["no pages", "A lean season"])
   expect not player.press("\r\r").contains("no pages")
+}
+
+test "by day, a page looks the same wherever its patch is, and whatever runs I missed" {
+  var player = three_pages(), other = three_pages()
+  var notebook = copy other.app.notebook, rng = random.new(1)
+  for edit page in notebook.pages {
+    real = page.tracing.dance
+    patch = Patch { ..real.visit.patch, place: Point { east: 300, north: 400 } }
+    visit = Visit.of(patch, 1, real.visit.time) else panic("it's open")
+    page.tracing.dance = Dance.new(visit, real.hives, real.level, real.runs[0].start, edit rng)
+  }
+
+  replace_notebook(edit other.app, notebook)
+  for keys in ["k", "[ ", "k[", "dd]"] {
+    expect player.press(keys) == other.press(keys) and player.frame().runs() == other.frame().runs()
+  }
 }

@@ -1,8 +1,9 @@
 // The state of the interface, and what the player can do to it. It knows nothing about the screen.
 import ./aim { Aim }
-import ./chalk { Chalk, Sheet }
+import ./chalk { Chalk, Sheet, point_alike }
 import ./colony { forager_count, is_real }
-import ./daylight { Millis }
+import ./dance { Run }
+import ./daylight { hour, sun_at }
 import ./geometry { Point }
 import ./levels { Level }
 import ./markers { Marker, Source }
@@ -58,6 +59,31 @@ pub type App {
   claim if not @is_in_menu and @tracing is some(chalk) {
     is_real(:dancing(chalk.dance), @season.colony.around, @season.colony.now)
   }
+  // The notebook gains just the runs that end while their dance is being followed, and loses none.
+  claim every method except [start_season, leave_season] {
+    @is_in_menu or every tracing: Tracing {
+      every run: Run {
+        @notebook.has_run(tracing, run)
+          == ((old @notebook).has_run(tracing, run)
+            or (old @tracing == tracing
+              and tracing.dance.runs.has(run)
+              and old @season.colony.now < run.start + run.duration <= @season.colony.now))
+      }
+    }
+  }
+  // Nobody is followed while a page is open. That page is today's, until the season is over.
+  claim if not @is_in_menu and @open_page is some(index) {
+    @tracing is none
+      and index < @notebook.pages.size
+      and (@season.phase == :over
+        or (@season.phase == :daytime and @notebook.pages[index].day() == @season.day()))
+  }
+  // Only today's pages are pinned, and only by day.
+  claim @is_in_menu or every index in @pinned_pages {
+    @season.phase == :daytime
+      and index < @notebook.pages.size
+      and @notebook.pages[index].day() == @season.day()
+  }
   // The aim stays where the bees can forage.
   claim 200 <= @aim.distance <= 2000
 
@@ -75,6 +101,7 @@ pub fn App.move_level(edit self, step: Int) {
 
 pub fn App.start_season(edit self) {
   claim @season.level() == old @chosen_level and not @is_in_menu
+  claim @notebook.pages.is_empty()
 
   @reset_tools()
   (@season, @notebook, @is_in_menu) = (Season.new(@chosen_level, @seed), Notebook.new(), false)
@@ -116,24 +143,22 @@ pub fn App.is_clock_running(self) -> Bool {
 }
 
 pub fn App.tick(edit self) {
-  before = @season.colony.now
-  @season.advance()
-  @catch_up(before)
+  @pass_time(1)
   if @is_in_menu and @season.phase is not :daytime { @season = season_for_show() }
 }
 
 pub fn App.toggle_pause(edit self) { @is_paused = not @is_paused }
 
-pub fn App.wait_an_hour(edit self) {
-  before = @season.colony.now
-  @season.wait_an_hour()
-  @catch_up(before)
-}
+pub fn App.wait_an_hour(edit self) { @pass_time(hour / daylight.tick) }
 
-// Brings the notebook up to date, after time has passed.
-fn App.catch_up(edit self, since: Millis) {
-  if @tracing is some(tracing) { @notebook.record(tracing, since, @season.colony.now) }
-  if @season.phase is not :daytime { @put_notebook_away() }
+// The notebook takes down the runs that end meanwhile, and is put away at dusk.
+fn App.pass_time(edit self, ticks: Size) {
+  before = @season.colony.now
+  @season.wait(ticks)
+  if @tracing is some(tracing) { @notebook.record(tracing, before, @season.colony.now) }
+  if @season.phase is not :daytime {
+    (@open_page, @pinned_pages, @was_refused_page) = (none, [], false)
+  }
 }
 
 // Does nothing if that bee isn't dancing.
@@ -196,6 +221,18 @@ pub fn App.toggle_pin(edit self) {
 
 // This is none while the notebook is closed.
 pub fn App.sheet(self) -> Sheet? {
+  // The open page is as it was danced, and every other pinned page is behind it, pointing to the
+  // same places by the open page's sun.
+  claim (result is none) == (@open_page is none)
+  claim if result is some(sheet) and @open_page is some(open) {
+    runs = @notebook.pages[open].chalk().runs
+    sun = sun_at(runs.sum(run => run.start) / runs.size)
+    others = @pinned_pages.filter(index => index != open)
+    sheet.chalk.runs == runs and sheet.behind.size == others.size and every i, index in others {
+      point_alike(sheet.behind[i].runs, sun, @notebook.pages[index].chalk().runs)
+    }
+  }
+
   open = try @open_page
   page = @notebook.pages[open]
   others = @pinned_pages.filter(index => index != open)
@@ -224,6 +261,18 @@ pub fn App.chalk(self) -> Chalk? {
 
 // A marker belongs to the page that's open, or whose dance is in close-up.
 fn App.marker_source(self) -> Source? {
+  claim if @open_page is some(open) {
+    result?.page == open
+  } else if @tracing is some(tracing) {
+    if result is some(source) {
+      @notebook.pages[source.page].is_of(tracing)
+    } else {
+      every page in @notebook.pages { not page.is_of(tracing) }
+    }
+  } else {
+    result is none
+  }
+
   page = try (@open_page else @notebook.page_of(try @tracing))
   Source { page, pollen: @notebook.pages[page].chalk().pollen }
 }

@@ -11,15 +11,55 @@ import ./tracing { Tracing }
 pub type Page { tracing: Tracing, runs: List<Run> }
 
 pub fn Page.day(self) -> Day { @tracing.dance.visit.day }
-pub fn Page.chalk(self) -> Chalk { @tracing.chalk(@runs) }
+
+pub fn Page.chalk(self) -> Chalk {
+  claim result.runs == @runs
+
+  @tracing.chalk(@runs)
+}
 
 // The page's sun is the sun at this time.
 pub fn Page.time(self) -> Millis { @chalk().time() else panic("a page has a run") }
 
 // The pages are in the order that they were begun.
 pub type Notebook { pub readonly pages: List<Page> = [] }
+  // No dance has two pages, and no page is blank or has a run twice.
+  claim every i in 0..@pages.size {
+    every j in 0..i { @pages[i].tracing != @pages[j].tracing }
+  }
+  claim every page in @pages { is_tidy(page) }
 
-pub fn Notebook.new() -> Notebook { Notebook {} }
+// Its runs are some of its dance's, in order.
+spec fn is_tidy(page: Page) -> Bool {
+  not page.runs.is_empty()
+    and (every run in page.runs { page.tracing.dance.runs.has(run) })
+    and are_in_order(page.runs)
+}
+
+spec fn are_in_order(runs: [Run]) -> Bool {
+  every i in 0..runs.size {
+    every j in 0..i { runs[j].start < runs[i].start }
+  }
+}
+
+proof fn dance_is_in_order(runs: [Run]) {
+  require every i in 1..runs.size { runs[i - 1].start < runs[i].start }
+  claim are_in_order(runs)
+
+  if runs.size > 1 { dance_is_in_order(runs[..runs.size - 1]) }
+}
+
+pub spec fn Page.is_of(self, tracing: Tracing) -> Bool { @tracing == tracing }
+
+pub spec fn Notebook.has_run(self, tracing: Tracing, run: Run) -> Bool {
+  any page in @pages { page.is_of(tracing) and page.runs.has(run) }
+}
+
+pub fn Notebook.new() -> Notebook {
+  claim result.pages.is_empty()
+
+  Notebook {}
+}
 
 pub fn Notebook.page_of(self, tracing: Tracing) -> Size? {
   @pages.find_where(page => page.tracing == tracing)
@@ -27,6 +67,8 @@ pub fn Notebook.page_of(self, tracing: Tracing) -> Size? {
 
 // This has no runs if the dance has no page yet.
 pub fn Notebook.chalk_of(self, tracing: Tracing) -> Chalk {
+  claim every run: Run { result.runs.has(run) == @has_run(tracing, run) }
+
   if @page_of(tracing) is some(index) { @pages[index].chalk() } else { tracing.chalk([]) }
 }
 
@@ -39,6 +81,21 @@ pub fn Notebook.heading(self, index: Size) -> Text {
 
 // Writes down the runs of this dance that ended after one time, up to another.
 pub fn Notebook.record(edit self, tracing: Tracing, after: Millis, until: Millis) {
+  claim every other: Tracing {
+    every run: Run {
+      @has_run(other, run)
+        == ((old self).has_run(other, run)
+          or (other == tracing
+            and tracing.dance.runs.has(run)
+            and after < run.start + run.duration <= until))
+    }
+  }
+
+  // A page keeps its place, so a marker or a pin stays with its dance.
+  claim @pages.size >= old @pages.size
+    and every i, page in old @pages { @pages[i].tracing == page.tracing }
+
+  proof dance_is_in_order(tracing.dance.runs)
   ended = tracing.dance.runs.filter(run => after < run.end() <= until)
   if ended.is_empty() { return }
 

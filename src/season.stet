@@ -164,9 +164,11 @@ pub fn Season.advance(edit self) {
   if @colony.now >= dusk { @end_day() }
 }
 
-pub fn Season.wait_an_hour(edit self) {
-  for _ in 0..hour / tick { @advance() }
+pub fn Season.wait(edit self, ticks: Size) {
+  for _ in 0..ticks { @advance() }
 }
+
+pub fn Season.wait_an_hour(edit self) { @wait(hour / tick) }
 
 // The bees gather a whole day's honey, however early the player stops watching.
 pub fn Season.end_day(edit self) {

@@ -333,3 +333,16 @@ test "by day, a page looks the same wherever its patch is, and whatever runs I m
     expect player.press(keys) == other.press(keys) and player.frame().runs() == other.frame().runs()
   }
 }
+
+test "a day has any number of pages, and all of them can be pinned" {
+  var player = Game(:moor, 7)
+  while player.app.season.colony.now < time_at(17, 55) {
+    player.app.follow_next()
+    for _ in 0..5 { player.app.tick() }
+  }
+
+  count = player.app.notebook.pages.size
+  expect count > 40 and player.press("n").contains("page {count} of {count}")
+  expect has_all(player.press("k[".repeat(count)), ["page 1 of {count}", "pinned"])
+  expect angles_behind(player).size == count - 1
+}

@@ -29,14 +29,18 @@ Gather the level's goal to win the season. There are four levels, each with wild
 
 ## What's proved
 - **Dances.** A bee dances only for one of the country's patches, 200 m to 2 km away, after she herself has flown to it that day, found it open and come home. A season keeps the same country and level from its first day to its last.
-- **Runs.** Every run is within the level's bounds of that patch's distance and bearing from the hives, by the sun at the moment that the run starts. The sun turns 15° an hour, a whole degree at a time. The chalk is never left over from an earlier day.
-- **Markers.** While the day has markers left, one goes where it's aimed, from where the hives stand that day. It stays there unless you take it back, which removes just the day's latest. At dusk it's judged, once, by the season's own patches and the level's reach:
+- **Runs.** Every run is within the level's bounds of that patch's distance and bearing from the hives, by the sun at the moment that the run starts. The sun turns 15° an hour, a whole degree at a time. The dance in close-up is never left over from an earlier day.
+- **The notebook.** It starts each season empty, gains just the runs that end while their dance is being followed, and loses none. No dance has two pages, and no page is blank or has a run twice. The close-up's chalk is that dance's page.
+  - Nobody is followed while a page is open. Until the season is over, that page is one of today's. Only today's pages are pinned, and only by day.
+  - The open page's runs are as they were danced. Every other pinned run keeps its length, and gives the same bearing by the open page's sun as it did by its own.
+  - A bearing that a page gives for the sun is one that showed as one of its runs began. A page's answer, with its patch's true place, is worked out only when the season is over.
+- **Markers.** While the day has markers left, one goes where it's aimed, from where the hives stand that day, and belongs to the page that's open or in close-up, if there is one. It stays there unless you take it back, which removes just the day's latest. At dusk it's judged, once, by the season's own patches and the level's reach:
   - It finds the nearest blooming patch within reach that no earlier marker has found, if there is one. No patch rewards two markers.
   - "Found already" names a patch within reach, and means that earlier markers found all of those.
   - "Close" means that none is within reach and one is within twice that. "Grass" means that none is.
-- **Hives.** They move only overnight, and only to the marker that was chosen: one of that day's, or an earlier find that will still be in bloom.
+- **Hives.** They move only overnight, and only to the marker that was chosen: one of that day's, or an earlier find that will still be in bloom. The place where they stand isn't among the choices.
 - **Honey.** It's 10 jars for each find, and one harvest a day from where the hives stood. A forecast counts only finds, and never promises more than the hives will get. Exactly the goal is enough to win.
-- **The map.** By day and at dusk, its drawing tells nothing about the patches beyond your markers' results and the spot that new flowers will open around. The whole country is drawn only when the season is over.
+- **The map.** By day and at dusk, its drawing tells nothing about the patches beyond your markers' results and pollen, and the spot that new flowers will open around. The whole country is drawn only when the season is over.
 
 The proofs stop at the game's state and the map's drawing, short of the keys and the screen. They take the trigonometry and the levels' numbers as they are, and they don't rule out a crash.
 
@@ -48,5 +52,8 @@ The next day starts only in the evening, and only at a marker that exists. The p
 - That new flowers do open within 1.3 km of the spot that dusk points to, wherever the hives are.
 - That the bees do dance for every patch in range, on every day of a season.
 - The keys, and everything on the screen. Tests measure where the chalk, the dancers, the sun, the aim, the markers and the finds are drawn, read the reports, and find patches from nothing but the screen.
+- Turning and numbering the pages, the markers' colors, and what a page says once the season is over. Random play is also compared with a plain model of what was watched.
+- That a page on the screen gives away neither its patch nor a hidden sun.
+- That names on the map don't run together, and that the last map fills its pane and shows every patch and number.
 - That the rest of the evening's screen gives away no patch. The honey, the word "close" and the spot that new flowers will open around are meant as hints.
 - That the goals are fair. Simulated players who read the dances win at least three seasons in four, and those who guess or forget the sun at most one in ten. One who guesses, but knows where patches tend to grow, wins at most one in five.

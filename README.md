@@ -12,7 +12,7 @@ It needs a UTF-8 terminal of at least 80 by 24, with a font that has braille. A 
 - **Angle.** Up on the comb means toward the sun. With the sun at 120°, a run at +30 points to 150°. The sun turns 15° an hour, and a day takes about five minutes.
 - **Time.** Each second of waggling is a kilometer.
 - **Runs.** Each is a little off, so take their middle. A bee makes 6 for a patch that's opening, 9 for one in full bloom, and 4 for one that's fading.
-- **The notebook.** Each dance that you watch gets a page, which keeps its chalk. Pin pages to see their runs over another's, turned to allow for the sun. Averaging them, and judging whether they're one patch, is up to you. A marker that you place with a page open, or its dance in close-up, has that pollen's color. When the season is over, each page shows where its patch really was.
+- **The notebook.** Each dance that you watch gets a page, which keeps its chalk. Pin pages to see their runs over another's, turned to allow for the sun. Averaging them, and judging whether they're one patch, is up to you. A marker that you place with a page open, or its dance in close-up, is a ▲ in that pollen's color, and one that belongs to no page is a △. When the season is over, each page shows where its patch really was.
 - **Dusk.** The first marker on each patch earns 10 jars of honey. Then move the hives to a marker, or stay. They gather most beside a full bloom, and the beekeeper says roughly where tomorrow's new patches will open.
 
 Gather the level's goal to win the season. There are four levels, each with wilder dancers and less help than the last.
@@ -52,7 +52,7 @@ The next day starts only in the evening, and only at a marker that exists. The p
 - That new flowers do open within 1.3 km of the spot that dusk points to, wherever the hives are.
 - That the bees do dance for every patch in range, on every day of a season.
 - The keys, and everything on the screen. Tests measure where the chalk, the dancers, the sun, the aim, the markers and the finds are drawn, read the reports, and find patches from nothing but the screen.
-- Turning and numbering the pages, the markers' colors, and what a page says once the season is over. Random play is also compared with a plain model of what was watched.
+- Turning and numbering the pages, the markers' shapes and colors, and what a page says once the season is over. Random play is also compared with a plain model of what was watched.
 - That a page on the screen gives away neither its patch nor a hidden sun.
 - That names on the map don't run together, and that the last map fills its pane and shows every patch and number.
 - That the rest of the evening's screen gives away no patch. The honey, the word "close" and the spot that new flowers will open around are meant as hints.

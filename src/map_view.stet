@@ -186,8 +186,11 @@ fn draw_markers(edit sketch: Sketch, map: Projection, markers: [Marker], day: Da
 
   for marker in markers {
     if marker.outcome is not :unchecked { continue }
-    color = marker.source.map(source => palette.color_of(source.pollen)) else caption.color
-    sketch.label(map.spot(marker.place), "▲", Style { ..caption, color })
+    if marker.source is some(source) {
+      sketch.label(map.spot(marker.place), "▲", Style { color: palette.color_of(source.pollen) })
+    } else {
+      sketch.label(map.spot(marker.place), "△", caption)
+    }
   }
 }
 

@@ -88,12 +88,12 @@ test "the aim and the markers are drawn where they are, before and after a move"
   var player = game_on(level)
   _ = player.press("dddddd w")
   var map = read_map(edit player)
-  expect map.shows('▲', [at(1000, 0)]) and map.points_at(at(1250, 0), level.reach)
+  expect map.shows('△', [at(1000, 0)]) and map.points_at(at(1250, 0), level.reach)
 
   _ = player.press("dddddd ey{down}\raaaaaa w")
   map = read_map(edit player)
   expect map.hives == at(1000, 0)
-  expect map.shows('▲', [origin]) and map.points_at(at(-250, 0), level.reach)
+  expect map.shows('△', [origin]) and map.points_at(at(-250, 0), level.reach)
   expect map.shows('✿', [clover.place]) and map.shows('×', [at(0, -1250)])
 }
 
@@ -222,7 +222,8 @@ test "a patch that opens where a marker once missed isn't drawn as a miss" {
 test "today's marker shows even on top of an earlier find" {
   var player = Game.playing(season_among(:meadow, [Patch { ..clover, place: at(1000, 0) }]))
   _ = player.press("dddddd ey\rdddddd ")
-  expect count_drawn(edit player, '▲') == 2  // One is in the count of those that are left.
+  expect count_drawn(edit player, '△') == 1
+  expect count_drawn(edit player, '▲') == 1  // It's in the count of those that are left.
 }
 
 // Two patches this far apart never share a cell.

@@ -24,6 +24,13 @@ pub fn Chalk.suns_seen(self, level: Level) -> (Angle, Angle)? {
   (sun_at(first.start), sun_at(last.start))
 }
 
+// The sun that the map shows beside this chalk, or else the present one. If the chalk's sun was
+// hidden there's none, since the present one would send its runs the wrong way.
+pub fn sun_for_map(chalk: Chalk?, level: Level, now: Millis) -> Angle? {
+  time = chalk?.time() else now
+  if level.shows_sun(time) { sun_at(time) } else { none }
+}
+
 // On the moor, the sun shows only in the hours that begin at 06:00, 09:00, 12:00 and 15:00.
 spec fn saw_sun(runs: [Run], level: Level, bearing: Int) -> Bool {
   any run in runs {

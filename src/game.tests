@@ -77,3 +77,12 @@ pub fn half(screen: Str, column: Size) -> Text {
 
   text
 }
+
+// The screen as Esc would leave it. The game itself goes on as it was.
+pub fn Game.frame_without_chalk(self) -> tui.Frame {
+  var other = Game { app: @app, session: ui.Session.new((80, 24)) }
+  other.app.step_back()
+  other.frame()
+}
+
+pub fn Game.map_without_chalk(self) -> Text { half(@frame_without_chalk().text(), 40) }

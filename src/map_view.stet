@@ -1,8 +1,8 @@
 // The right half of the screen, which shows the player's own map.
 import extra/tui { Color, Style }
 import ./aim { Aim }
+import ./chalk { Chalk, sun_for_map }
 import ./comb_view { dial_span }
-import ./daylight { sun_at }
 import ./flowers { Day, Patch }
 import ./geometry { Meters, Point }
 import ./markers { Marker }
@@ -56,12 +56,14 @@ fn Projection.covers_any(self, text: Extent, places: [Point]) -> Bool {
 }
 
 // This has the same scale as the comb's dial, so a run only has to be turned to fit it.
-pub fn draw_by_day(edit sketch: Sketch, season: Season, aim: Aim) {
+// `chalk` is what's on that dial.
+pub fn draw_by_day(edit sketch: Sketch, season: Season, aim: Aim, chalk: Chalk?) {
   map = Projection(sketch, season.hives(), dial_span)
   draw_compass(edit sketch, map)
 
-  if season.level().shows_sun(season.colony.now) {
-    sun = map.center.toward(F64(sun_at(season.colony.now)), sketch.radius() - 1.0)
+  sun_bearing = sun_for_map(chalk, season.level(), season.colony.now)
+  if sun_bearing is some(bearing) {
+    sun = map.center.toward(F64(bearing), sketch.radius() - 1.0)
     sketch.line(map.center, sun, sunbeam, spacing: 3.0)
     sketch.label(sun, " ☼ ", sunlit)
   }
@@ -72,6 +74,11 @@ pub fn draw_by_day(edit sketch: Sketch, season: Season, aim: Aim) {
 
   left = "▲ {season.markers_left()} left"
   sketch.write(sketch.columns - left.char_count() - 1, 0, left, caption)
+
+  if sun_bearing is some(bearing) and chalk?.time() is not none {
+    words = "page's sun {bearing}°"
+    sketch.write(sketch.columns - words.char_count(), sketch.rows - 1, words, sunlit)
+  }
 }
 
 // Points to where the hives would go, and to where tomorrow's new flowers will be.

@@ -13,9 +13,9 @@ import ./season { season_among }
 const escape = "\x1b"
 
 // These turn the aim to 198°, 1.40 km.
-const aim_at_lime = "{"d".repeat(13)}{right}w{up.repeat(3)}"
+pub const aim_at_lime = "{"d".repeat(13)}{right}w{up.repeat(3)}"
 
-fn time_at(hours: Int, minutes: Int = 0) -> Millis { (hours - 6) * hour + minutes * minute }
+pub fn time_at(hours: Int, minutes: Int = 0) -> Millis { (hours - 6) * hour + minutes * minute }
 
 test "a run is written down as it ends, and not a millisecond sooner, and only once" {
   var player = Game(:meadow, 7)
@@ -74,7 +74,7 @@ pub fn three_pages(size: (Int, Int) = (80, 24)) -> Game {
 
 fn angles(runs: [Run]) -> List<Int> { runs.map(run => turn_between(0, run.angle)) }
 
-fn has_all(screen: Str, texts: [Str]) -> Bool { texts.all(text => screen.contains(text)) }
+pub fn has_all(screen: Str, texts: [Str]) -> Bool { texts.all(text => screen.contains(text)) }
 
 test "with no pages, the notebook says so until the next key, and changes nothing else" {
   var player = Game(:meadow, 7)
@@ -186,7 +186,7 @@ test "a pin lasts until it's taken out or the day ends, and k does nothing witho
 }
 
 // Waits for a dance that begins at this time or later, and follows it.
-fn follow_new_dance(edit player: Game, time: Millis) {
+pub fn follow_new_dance(edit player: Game, time: Millis) {
   for now in time..daylight.dusk by daylight.tick {
     player.wait_until(now)
     for bee in 0..6 {
@@ -226,7 +226,7 @@ pub fn season_over(size: (Int, Int) = (80, 24)) -> Game {
 }
 
 // The map's markers and their colors, from north to south. The top row has a count.
-fn markers_drawn(edit player: Game) -> List<(Char, Color)> {
+pub fn markers_drawn(edit player: Game) -> List<(Char, Color)> {
   glyphs_of(player.frame(), 40, 80)
     .filter(glyph => glyph.char is '▲' | '△' and glyph.spot.y > 6.0)
     .map(glyph => (glyph.char, glyph.color))

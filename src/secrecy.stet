@@ -2,6 +2,7 @@
 // same drawing. Nothing calls these. They hold as long as map_view's helpers are passed only what
 // the player knows, and not the whole season.
 import ./aim { Aim }
+import ./chalk { Chalk }
 import ./geometry { Point }
 import ./map_view
 import ./season { Season }
@@ -18,12 +19,19 @@ spec fn look_alike(a: Season, b: Season) -> Bool {
     and a.spread == b.spread
 }
 
-pub fn day_map_hides_patches(blank: Sketch, a: Season, b: Season, aim: Aim) -> ProofOnly<Bool> {
+// The chalk is of runs that the player watched.
+pub fn day_map_hides_patches(
+  blank: Sketch,
+  a: Season,
+  b: Season,
+  aim: Aim,
+  chalk: Chalk?,
+) -> ProofOnly<Bool> {
   claim if look_alike(a, b) { result }
 
   var first = copy blank, second = copy blank
-  map_view.draw_by_day(edit first, a, aim)
-  map_view.draw_by_day(edit second, b, aim)
+  map_view.draw_by_day(edit first, a, aim, chalk)
+  map_view.draw_by_day(edit second, b, aim, chalk)
   proof_only(identical(first, second))
 }
 

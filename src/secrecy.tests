@@ -2,6 +2,8 @@
 import ./flowers { Patch }
 import ./game { Game, down, half }
 import ./levels { Level }
+import ./palette
+import ./ruler { glyphs_of }
 import ./season { season_among }
 
 // The honey and the word "close" are meant to hint at patches that haven't been found.
@@ -27,7 +29,8 @@ fn sights(edit player: Game, targets: [Patch], choice: Size) -> List<Text> {
     seen.push(half(player.press("z\t "), 40))
     target = targets.first_where(patch => patch.first_day == day) else panic("none opens")
     player.mark(target.place)
-    seen.push(half(player.press("zzzz"), 40))
+    _ = player.press("zzzz")
+    seen.push(player.map_without_chalk())
     dusk = player.press("ey")
     if player.app.season.phase is :evening {
       seen.push(without_hints(dusk))
@@ -54,4 +57,17 @@ test "taking away the patches that I never find changes nothing that I see" (
   expect found.size < patches.size
   var emptied = Game.playing(season_among(level, found, whole.app.season.spread))
   expect sights(edit emptied, patches, choice) == seen
+}
+
+// The tests that compare two countries' maps put the chalk away, since its sun is on the map.
+test "chalk changes nothing on the map but the sun" (level: Level, seed: u64) {
+  var player = Game(level, seed)
+  for keys in ["z\t", " z", "\tzw ", "nk", "[z", "\tzzzz"] {
+    _ = player.press(keys)
+    with_chalk = glyphs_of(player.frame(), 40, 80)
+    without = glyphs_of(player.frame_without_chalk(), 40, 80)
+    for index, glyph in with_chalk[..20 * 40] {
+      expect glyph == without[index] or [glyph.color, without[index].color].has(palette.gold)
+    }
+  }
 }

@@ -225,7 +225,7 @@ table reading_advice(help: Help) -> Str {
 
 fn map_half(app: App) {
   ui.column(width: :fill, () => {
-    pane((edit sketch) => map_view.draw_by_day(edit sketch, app.season, app.aim))
+    pane((edit sketch) => map_view.draw_by_day(edit sketch, app.season, app.aim, app.chalk()))
     var reading = "aim {app.aim.bearing}°, {map_view.kilometers(app.aim.distance)}"
     if help_on(app.season.level()) is :needle | :readout {
       reading += ", {comb_view.signed(app.aim_on_dial())} on the dial"

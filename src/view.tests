@@ -79,9 +79,11 @@ test "after a move, the aim is measured from where the hives are now" {
 test "the map gives nothing away while the bees dance" (level: Level, seed: u64) {
   var game = Game(level, seed), other = Game(level, 0)
   for keys in ["", "z", "1 z", "dd 2zz"] {
+    _ = game.press(keys)
+    _ = other.press(keys)
+
     // A marker's shape says only whether I had seen a run of the dance in close-up.
-    expect half(game.press(keys), 40).replace("△", "▲")
-      == half(other.press(keys), 40).replace("△", "▲")
+    expect game.map_without_chalk().replace("△", "▲") == other.map_without_chalk().replace("△", "▲")
   }
 }
 

@@ -173,3 +173,31 @@ test "the words never cover the map's sun, whatever the terminal's shape" {
     }
   }
 }
+
+type Hours = Int where 0 <= it <= 9
+
+test "perfect runs, turned from the map's sun, point to their patch, however old they are" (
+  level: Level,
+  seed: u64,
+  start: Hours,
+  age: Hours,
+) {
+  var player = Game(level, seed)
+  _ = player.press("{"z".repeat(start + 1)}\tz{"z".repeat(min(age, 9 - start))}")
+  dance = player.app.tracing?.dance else return
+  runs = player.app.chalk()?.runs else panic("she's in close-up")
+  if runs.is_empty() { return }
+
+  // This is the middle of the runs that I saw, had she made no error.
+  bearing = dance.hives.bearing_to(dance.visit.patch.place)
+  perfect = runs.sum(run => bearing - sun_at(run.start)) / runs.size
+  for keys in ["", "n"] {
+    _ = player.press(keys)
+    suns = read_map(edit player).places(glyph => glyph.char == '☼')
+    expect suns.size == 1 or (suns.is_empty() and level == :moor)
+    for sun in suns {
+      // A degree is lost to rounding the runs, and another to the cell.
+      expect turn_between(bearing, turn(origin.bearing_to(sun), perfect)).abs() <= 2
+    }
+  }
+}

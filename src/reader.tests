@@ -120,6 +120,28 @@ fn expect_open_page(edit player: Game, model: Model, open: Size) {
   }
 }
 
+// The map has the sun of the page that's open or in close-up, or else the present one, if it
+// showed.
+fn expect_map_sun(edit player: Game, model: Model) {
+  name = player.app.open_page.map(open => model.names()[open]) else model.following
+  runs = name.map(dance => model.runs_of(dance)) else []
+  time = if runs.is_empty() {
+    model.season.colony.now
+  } else {
+    runs.sum(run => run.start) / runs.size
+  }
+
+  showed = model.season.level() != :moor or [6, 9, 12, 15].has(daylight.hour_of(time))
+
+  map = half(player.screen(), 40)
+  expect map.count("☼") == if showed { 1 } else { 0 }
+  if showed and not runs.is_empty() {
+    expect map.contains("page's sun {sun_at(time)}°")
+  } else {
+    expect not map.contains("page's sun")
+  }
+}
+
 test "the notebook has what I watched, and pinned runs point where they did" (
   level: Level,
   seed: u64,
@@ -131,6 +153,7 @@ test "the notebook has what I watched, and pinned runs point where they did" (
     expect player.app.notebook.pages.map(page => (page.day(), page.chalk().bee, page.chalk().runs))
       == model.names().map(name => (name.day, name.bee, model.runs_of(name)))
     if player.app.open_page is some(open) { expect_open_page(edit player, model, open) }
+    if model.season.phase is :daytime { expect_map_sun(edit player, model) }
 
     if model.season.phase is :over { return }
     if model.season.phase is :evening {

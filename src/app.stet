@@ -1,6 +1,6 @@
 // The state of the interface, and what the player can do to it. It knows nothing about the screen.
 import ./aim { Aim }
-import ./chalk { Chalk, Sheet, point_alike }
+import ./chalk { Chalk, Sheet, point_alike, sun_for_map }
 import ./colony { forager_count, is_real }
 import ./dance { Run }
 import ./daylight { hour, sun_at }
@@ -233,6 +233,13 @@ pub fn App.sheet(self) -> Sheet? {
     }
   }
 
+  // So they point to those places when they're turned from the map's sun.
+  claim if result is some(sheet) and @map_sun() is some(sun) {
+    every i, index in @pinned_pages.filter(index => index != @open_page) {
+      point_alike(sheet.behind[i].runs, sun, @notebook.pages[index].chalk().runs)
+    }
+  }
+
   open = try @open_page
   page = @notebook.pages[open]
   others = @pinned_pages.filter(index => index != open)
@@ -250,11 +257,25 @@ pub fn App.move_aim(edit self, degrees: Int, meters: Int) { @aim = @aim.moved(de
 // Where the aim falls on the comb's dial. It goes by the sun that the chalk was drawn under, or a
 // player who matched the two would miss by as far as the sun had moved since.
 pub fn App.aim_on_dial(self) -> Int {
+  // Turned from the map's sun, it points where the aim does.
+  claim if @map_sun() is some(sun) { (sun + result).floor_mod(360) == @aim.bearing }
+
   @aim.angle_from_sun(@chalk()?.time() else @season.colony.now)
 }
 
+spec fn App.map_sun(self) -> Int? { sun_for_map(@chalk(), @season.level(), @season.colony.now) }
+
 // The chalk that's on the dial.
 pub fn App.chalk(self) -> Chalk? {
+  claim if @open_page is some(open) {
+    result?.runs == @notebook.pages[open].chalk().runs
+  } else if @tracing is some(tracing) {
+    result is some(chalk)
+      and every run: Run { chalk.runs.has(run) == @notebook.has_run(tracing, run) }
+  } else {
+    result is none
+  }
+
   if @open_page is some(index) { return @notebook.pages[index].chalk() }
   @notebook.chalk_of(try @tracing)
 }

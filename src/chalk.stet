@@ -27,6 +27,18 @@ pub fn Chalk.suns_seen(self, level: Level) -> (Angle, Angle)? {
 // The sun that the map shows beside this chalk, or else the present one. If the chalk's sun was
 // hidden there's none, since the present one would send its runs the wrong way.
 pub fn sun_for_map(chalk: Chalk?, level: Level, now: Millis) -> Angle? {
+  spec moment = if chalk is some(drawn) and drawn.runs.size > 0 {
+    drawn.runs.sum(run => run.start) / drawn.runs.size
+  } else {
+    now
+  }
+
+  claim (result is none) == (level == :moor and hour_of(moment) % 3 != 0)
+  claim if result is some(sun) { sun == sun_at(moment) }
+
+  // On the moor, it's never a bearing that the sun has while it's behind cloud.
+  claim if level == :moor and result is some(sun) { sun % 45 < 15 }
+
   time = chalk?.time() else now
   if level.shows_sun(time) { sun_at(time) } else { none }
 }

@@ -9,7 +9,7 @@ SPEC.md is a brief, so these were decided here.
 - **How much is the player told about tomorrow's flowers?** Dusk gives the distance and direction, from the hives, of a spot that every new patch will open within 1.3 km of. The spot moves 600 m a day in a straight line.
 - **How often may guessing win?** Seldom, but not never. A player who ignores the dances, and knows where patches tend to grow, wins about one season in eleven on the first two levels, and one in seventy on the others. Higher goals would cut that, and be harder on beginners.
 - **Does the map show a page's sun that was behind cloud?** No, although it's wanted on every level, since that would break rule 9. Nor does it show the present sun there, which would break rule 10. So that chalk has no ☼, beam or "page's sun" beside it. What counts is the sky at the average of the runs' starts, so a page that straddles a cloud's edge may say "seen at" and still have its sun on the map.
-- **Which is the "perfect run" of rule 10, when the sun moves during a dance?** The one by the page's sun, as when looking back. A page's own runs stay as danced, so the first and last of a long dance lean up to 10° to either side, and their middle holds.
+- **Which is the "perfect run" of rule 10, when the sun moves during a dance?** The one by the page's sun, as when looking back. A page's own runs stay as danced, so the first and last of a long dance may lean about 10° to either side, and their middle holds.
 
 ## Rules that must always hold
 1. A bee dances only for a real patch that she has visited, while its flowers were open.

@@ -13,6 +13,7 @@ It needs a UTF-8 terminal of at least 80 by 24, with a font that has braille. A 
 - **Time.** Each second of waggling is a kilometer.
 - **Runs.** Each is a little off, so take their middle. A bee makes 6 for a patch that's opening, 9 for one in full bloom, and 4 for one that's fading.
 - **The notebook.** Each dance that you watch gets a page, which keeps its chalk. Pin pages to see their runs over another's, turned to allow for the sun. Averaging them, and judging whether they're one patch, is up to you. A marker that you place with a page open, or its dance in close-up, is a ▲ in that pollen's color, and one that belongs to no page is a △. When the season is over, each page shows where its patch really was.
+- **The map's sun.** While the dial has chalk, on a page or in close-up, the map's ☼ and its beam stand at that page's sun, and the corner says so, as in "page's sun 122°". That's the sun at the average of its runs' starts, so turn their middle from the ☼, however old they are. If that sun was behind cloud, the map has no ☼, and you go by the page's time. With no chalk, the map has the present sun, as the top line always does.
 - **Dusk.** The first marker on each patch earns 10 jars of honey. Then move the hives to a marker, or stay. They gather most beside a full bloom, and the beekeeper says roughly where tomorrow's new patches will open.
 
 Gather the level's goal to win the season. There are four levels, each with wilder dancers and less help than the last.
@@ -33,14 +34,15 @@ Gather the level's goal to win the season. There are four levels, each with wild
 - **The notebook.** It starts each season empty, gains just the runs that end while their dance is being followed, and loses none. No dance has two pages, and no page is blank or has a run twice. The close-up's chalk is that dance's page.
   - Nobody is followed while a page is open. Until the season is over, that page is one of today's. Only today's pages are pinned, and only by day.
   - The open page's runs are as they were danced. Every other pinned run keeps its length, and gives the same bearing by the open page's sun as it did by its own.
-  - A bearing that a page gives for the sun is one that showed as one of its runs began. A page's answer, with its patch's true place, is worked out only when the season is over.
+  - A bearing that a page gives for the sun, under "sun was", is one that showed as one of its runs began. A page's answer, with its patch's true place, is worked out only when the season is over.
+- **The map's sun.** The bearing that's worked out for it is the sun at the average start of the runs on the dial, or the present sun if there are none. There's no bearing just when that sun was behind cloud. Turned from it, the aim's angle on the dial gives the aim's bearing, and the other pinned pages' runs give the bearings that they were danced for. Drawing it there is only tested.
 - **Markers.** While the day has markers left, one goes where it's aimed, from where the hives stand that day, and belongs to the page that's open or in close-up, if there is one. It stays there unless you take it back, which removes just the day's latest. At dusk it's judged, once, by the season's own patches and the level's reach:
   - It finds the nearest blooming patch within reach that no earlier marker has found, if there is one. No patch rewards two markers.
   - "Found already" names a patch within reach, and means that earlier markers found all of those.
   - "Close" means that none is within reach and one is within twice that. "Grass" means that none is.
 - **Hives.** They move only overnight, and only to the marker that was chosen: one of that day's, or an earlier find that will still be in bloom. The place where they stand isn't among the choices.
 - **Honey.** It's 10 jars for each find, and one harvest a day from where the hives stood. A forecast counts only finds, and never promises more than the hives will get. Exactly the goal is enough to win.
-- **The map.** By day and at dusk, its drawing tells nothing about the patches beyond your markers' results and pollen, and the spot that new flowers will open around. The whole country is drawn only when the season is over.
+- **The map.** By day and at dusk, its drawing tells nothing about the patches beyond your markers' results and pollen, the chalk that's on the dial, and the spot that new flowers will open around. The whole country is drawn only when the season is over.
 
 The proofs stop at the game's state and the map's drawing, short of the keys and the screen. They take the trigonometry and the levels' numbers as they are, and they don't rule out a crash.
 
@@ -53,6 +55,7 @@ The next day starts only in the evening, and only at a marker that exists. The p
 - That the bees do dance for every patch in range, on every day of a season.
 - The keys, and everything on the screen. Tests measure where the chalk, the dancers, the sun, the aim, the markers and the finds are drawn, read the reports, and find patches from nothing but the screen.
 - Turning and numbering the pages, the markers' shapes and colors, and what a page says once the season is over. Random play is also compared with a plain model of what was watched.
+- That the map's ☼, beam and words go by the page's sun, that perfect runs turned from that ☼ point to their patch, and that chalk changes nothing else on the map.
 - That a page on the screen gives away neither its patch nor a hidden sun.
 - That names on the map don't run together, and that the last map fills its pane and shows every patch and number.
 - That the rest of the evening's screen gives away no patch. The honey, the word "close" and the spot that new flowers will open around are meant as hints.

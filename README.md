@@ -35,16 +35,18 @@ Gather the level's goal to win the season. There are four levels, each with wild
   - Nobody is followed while a page is open. Until the season is over, that page is one of today's. Only today's pages are pinned, and only by day.
   - The open page's runs are as they were danced. Every other pinned run keeps its length, and gives the same bearing by the open page's sun as it did by its own.
   - A bearing that a page gives for the sun, under "sun was", is one that showed as one of its runs began. A page's answer, with its patch's true place, is worked out only when the season is over.
-- **The map's sun.** The bearing that's worked out for it is the sun at the average start of the runs on the dial, or the present sun if there are none. There's no bearing just when that sun was behind cloud. Turned from it, the aim's angle on the dial gives the aim's bearing, and the other pinned pages' runs give the bearings that they were danced for. Drawing it there is only tested.
+- **The map's sun.** Its bearing is the sun's at the average start of the runs in close-up or on the open page, or the present sun's if there are none. It's withheld if that sun was behind cloud, and only then.
+  - Turned from it, the aim's angle on the dial gives the aim's bearing, and another pinned page's runs point the same way as when they were danced.
+  - The page's own runs aren't adjusted to it. So turned from it, the first and last of a long dance may be about 10° further off than the level's bounds. That their middle holds is only tested.
 - **Markers.** While the day has markers left, one goes where it's aimed, from where the hives stand that day, and belongs to the page that's open or in close-up, if there is one. It stays there unless you take it back, which removes just the day's latest. At dusk it's judged, once, by the season's own patches and the level's reach:
   - It finds the nearest blooming patch within reach that no earlier marker has found, if there is one. No patch rewards two markers.
-  - "Found already" names a patch within reach, and means that earlier markers found all of those.
-  - "Close" means that none is within reach and one is within twice that. "Grass" means that none is.
-- **Hives.** They move only overnight, and only to the marker that was chosen: one of that day's, or an earlier find that will still be in bloom. The place where they stand isn't among the choices.
+  - "Found already" names a blooming patch within reach, and means that earlier markers found every such patch.
+  - "Flowers are close" means that no blooming patch is within reach, but one is within twice that. "Nothing but grass" means that none is even that near. The list of places to move to calls both "grass".
+- **Hives.** They move only overnight, and only to the marker that you chose: one of that day's, or an earlier find that will still be in bloom. A marker exactly where they stand isn't offered, since that's the same as staying.
 - **Honey.** It's 10 jars for each find, and one harvest a day from where the hives stood. A forecast counts only finds, and never promises more than the hives will get. Exactly the goal is enough to win.
 - **The map.** By day and at dusk, its drawing tells nothing about the patches beyond your markers' results and pollen, the chalk that's on the dial, and the spot that new flowers will open around. The whole country is drawn only when the season is over.
 
-The proofs stop at the game's state and the map's drawing, short of the keys and the screen. They take the trigonometry and the levels' numbers as they are, and they don't rule out a crash.
+The proofs cover the game's state and what the map keeps secret. They don't cover the keys, or whether anything, such as the ☼, shows in the right place on the screen. They take the trigonometry and the levels' numbers as they are, and they don't rule out a crash.
 
 ## What's checked as it runs
 The next day starts only in the evening, and only at a marker that exists. The program would panic before it broke that.

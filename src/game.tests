@@ -5,7 +5,7 @@ import extra/tui
 import ./app { App, app_playing }
 import ./daylight { Millis, dusk, tick }
 import ./flowers { Patch }
-import ./geometry { Point, turn_between }
+import ./geometry { Angle, Point, turn_between }
 import ./levels { Level }
 import ./season { Season }
 import ./view { show }
@@ -59,10 +59,29 @@ pub fn Game.wait_until(edit self, time: Millis) {
 // Steers the aim as near to a place as the arrows go, and marks it.
 pub fn Game.mark(edit self, place: Point) {
   hives = @app.season.hives()
-  turns = turn_between(@app.aim.bearing, hives.bearing_to(place)) / 3
-  steps = (hives.distance_to(place) - @app.aim.distance) / 50
-  _ = @press((if turns > 0 { right } else { left }).repeat(turns.abs()))
-  _ = @press((if steps > 0 { up } else { down }).repeat(steps.abs()) + " ")
+  @mark_all([(hives.bearing_to(place), hives.distance_to(place))])
+}
+
+// The same for each of these bearings and distances.
+pub fn Game.mark_all(edit self, aims: [(Angle, Int)]) {
+  for (bearing, distance) in aims {
+    turns = turn_between(@app.aim.bearing, bearing) / 3
+    steps = (distance - @app.aim.distance) / 50
+    _ = @press((if turns > 0 { right } else { left }).repeat(turns.abs()))
+    _ = @press((if steps > 0 { up } else { down }).repeat(steps.abs()) + " ")
+  }
+}
+
+// At dusk, takes the move whose line begins with these words, and pauses the next day.
+pub fn Game.move_to(edit self, words: Str) {
+  for _ in @app.season.destinations() {
+    if @press(down).contains("▸ {words}") {
+      _ = @press("\rp")
+      return
+    }
+  }
+
+  panic("there's no move to {words}")
 }
 
 pub fn Game.patches(self) -> List<Patch> { @app.season.colony.around.patches }

@@ -1,0 +1,62 @@
+// What the map shows when several things want the same cells.
+import ./chart { Chart }
+import ./flowers { Flower }
+import ./game { Game }
+import ./geometry { Angle, Point }
+import ./levels { Level }
+
+// A game that's paused as its second day starts, after these markers and this move.
+fn second_day(level: Level, seed: u64, aims: [(Angle, Int)], move: Str) -> Game {
+  var player = Game(level, seed)
+  player.mark_all(aims)
+  _ = player.press("e")
+  player.move_to(move)
+  player
+}
+
+fn clover_at_the_sun() -> Game {
+  var player =
+    second_day(:valley, 20, [(39, 1650), (309, 1750), (9, 900), (129, 1150)], "borage, 0.90 km")
+  _ = player.press("zzzz5z")
+  player
+}
+
+fn lavender_at_the_sun() -> Game {
+  var player = second_day(:meadow, 16, [(48, 1500), (336, 1650), (129, 1600)], "borage")
+  _ = player.press("z")
+  player
+}
+
+fn borage_at_the_sun() -> Game {
+  var player = second_day(:meadow, 102, [(147, 1400), (54, 1750), (219, 1500)], "lime, 1.75 km")
+  _ = player.press("zzzzzzz")
+  player
+}
+
+fn has_sun(edit player: Game, bearing: Angle) -> Bool {
+  map = Chart.on_screen(edit player)
+  map.cells_with('☼') == [map.rim(bearing)]
+}
+
+fn place_of(player: Game, flower: Flower) -> Point {
+  patch = player.patches().first_where(patch => patch.flower == flower) else panic("it grows here")
+  patch.place
+}
+
+test "a name doesn't hide a page's sun" {
+  var player = clover_at_the_sun()
+  expect player.screen().contains("page's sun 153°") and has_sun(edit player, 153)
+}
+
+test "a name doesn't hide the present sun, and the sun doesn't hide the find beside it" {
+  var player = lavender_at_the_sun()
+  expect player.screen().contains("07:00") and has_sun(edit player, 105)
+  map = Chart.on_screen(edit player)
+  expect map.at(map.cell_of(place_of(player, :lavender))) == '✿'
+}
+
+test "a find doesn't hide either sun" {
+  var player = borage_at_the_sun()
+  expect has_sun(edit player, 195)
+  expect player.press("3z").contains("page's sun 197°") and has_sun(edit player, 197)
+}

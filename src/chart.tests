@@ -1,7 +1,14 @@
 // The map by day or at dusk, cell by cell, and where on it each thing belongs.
+import random { Rng }
+import extra/tui { Frame }
+import ./aim { Aim }
 import ./chalk { Chalk }
+import ./dance { Run }
+import ./daylight { Millis, dusk, hour, tick }
 import ./game { Game }
 import ./geometry { Angle, Point, nearest }
+import ./levels { Level }
+import ./map_view
 import ./season { Season }
 import ./sketch { Sketch, Spot }
 
@@ -18,6 +25,62 @@ pub fn Chart.on_screen(edit player: Game) -> Chart {
     .map(line => { copy line.pad_end(80).char_list()[first_column..] })
 
   Chart(player.app.season, player.app.chalk(), lines)
+}
+
+// A terminal may be larger than 80 by 24 by this much.
+pub type Columns = Int where 0 <= it <= 50
+pub type Rows = Int where 0 <= it <= 12
+
+// The map by day, in a pane that's `extra` larger than the smallest.
+pub fn Chart.by_day(season: Season, chalk: Chalk?, extra: (Size, Size)) -> Chart {
+  var sketch = Sketch.new(40 + extra.0, 20 + extra.1, :usual)
+  map_view.draw_by_day(edit sketch, season, Aim {}, chalk)
+  Chart(season, chalk, lines_of(sketch))
+}
+
+fn lines_of(sketch: Sketch) -> List<List<Char>> {
+  var frame = Frame.new((sketch.columns, sketch.rows))
+  sketch.paint(edit frame)
+  lines = frame.text().lines()
+  List.filled_by(sketch.rows, row => (lines.get(row) else "").pad_end(sketch.columns).char_list())
+}
+
+pub fn chalk_at(time: Millis) -> Chalk {
+  Chalk { bee: 0, pollen: :clover, runs: [Run { start: time, angle: 0, duration: 1000 }] }
+}
+
+// Plays a season with every marker out, most of them on a patch, and moves at random. Returns the
+// maps of each day with the present sun and with a page's from each hour, on the smallest terminal
+// and a larger one.
+pub fn charts_of_season(level: Level, seed: u64, extra: (Columns, Rows)) -> List<Chart> {
+  var season = Season.new(level, seed), rng = random.new(seed), charts = List<Chart>()
+  loop {
+    while season.markers_left() > 0 { _ = season.mark(place_to_mark(season, edit rng)) }
+    season.wait(rng.below(dusk / tick))
+    for size in [(0, 0), extra] {
+      charts.push(Chart.by_day(season, none, size))
+      for hours in 0..12 {
+        charts.push(Chart.by_day(season, chalk_at(hours * hour + rng.below(hour)), size))
+      }
+    }
+
+    season.end_day()
+    if season.phase is :over { return charts }
+    moves = season.destinations()
+    season.start_next_day(moves.get(rng.below(moves.size + 1)))
+  }
+}
+
+fn place_to_mark(season: Season, edit rng: Rng) -> Point {
+  hives = season.hives()
+  left = season.colony.around.patches.filter(patch => {
+    patch.bloom_on(season.day()) is not none
+      and 200 <= hives.distance_to(patch.place) <= 2000
+      and not season.markers.all.any(marker => marker.place == patch.place)
+  })
+
+  if rng.below(4) > 0 and rng.choice(left) is some(patch) { return patch.place }
+  hives.toward(rng.below(360), rng.between(200, 2000))
 }
 
 fn Chart.new(season: Season, chalk: Chalk?, take lines: List<List<Char>>) -> Chart {
@@ -62,5 +125,15 @@ pub fn Chart.cell_of(self, place: Point) -> Cell {
   cell_at(Spot {
     x: @center.x + F64(place.east - hives.east) * scale,
     y: @center.y - F64(place.north - hives.north) * scale,
+  })
+}
+
+// A miss or a find, or else one of today's markers. One that found nothing new isn't drawn.
+pub fn Chart.symbols(self) -> List<(Cell, Char)> {
+  @season.markers.all.filter_map(marker => match marker.outcome {
+    :unchecked => (@cell_of(marker.place), '△')
+    :found(patch) => (@cell_of(patch.place), '✿')
+    :near_miss | :bare => (@cell_of(marker.place), '×')
+    :already_found(_) => none
   })
 }

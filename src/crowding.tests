@@ -1,9 +1,12 @@
 // What the map shows when several things want the same cells.
-import ./chart { Chart }
+import ./chalk { sun_for_map }
+import ./chart { Chart, Columns, Rows, chalk_at, charts_of_season }
+import ./daylight { dusk, minute }
 import ./flowers { Flower }
 import ./game { Game }
-import ./geometry { Angle, Point }
+import ./geometry { Angle, Point, origin }
 import ./levels { Level }
+import ./season { season_among }
 
 // A game that's paused as its second day starts, after these markers and this move.
 fn second_day(level: Level, seed: u64, aims: [(Angle, Int)], move: Str) -> Game {
@@ -59,4 +62,35 @@ test "a find doesn't hide either sun" {
   var player = borage_at_the_sun()
   expect has_sun(edit player, 195)
   expect player.press("3z").contains("page's sun 197°") and has_sun(edit player, 197)
+}
+
+fn Chart.sun(self) -> Angle? { sun_for_map(@chalk, @season.level(), @season.colony.now) }
+
+fn expect_sun_hives_and_markers(map: Chart) {
+  expect map.cells_with('☼') == if map.sun() is some(bearing) { [map.rim(bearing)] } else { [] }
+  expect map.cells_with('⌂') == [map.cell_of(map.season.hives())]
+  for (cell, symbol) in map.symbols() {
+    if symbol == '△' { expect map.at(cell) == '△' }
+  }
+}
+
+test "the map has just the sun that it should, and the hives and today's markers show too" (
+  level: Level,
+  seed: u64,
+  extra: (Columns, Rows),
+) {
+  for map in charts_of_season(level, seed, extra) { expect_sun_hives_and_markers(map) }
+}
+
+test "at every bearing and on any terminal, the sun clears its words and the farthest markers" {
+  extra = each((0, 0), (1, 1), (2, 1), (3, 2), (4, 2), (960, 0), (0, 476), (260, 136))
+  var season = season_among(:orchard, [])
+  for time in 0..dusk by if extra.0 + extra.1 < 10 { 4 * minute } else { 60 * minute } {
+    for degrees in [-6, -2, 2, 6] {
+      _ = season.mark(origin.toward(daylight.sun_at(time) + degrees, 2000))
+    }
+
+    expect_sun_hives_and_markers(Chart.by_day(season, chalk_at(time), extra))
+    while season.take_back_marker() {}
+  }
 }

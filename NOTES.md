@@ -23,6 +23,7 @@ SPEC.md is a brief, so these were decided here.
 9. Until the season is over, the notebook tells me nothing that I didn't see, whether a patch's place or a hidden sun.
 10. When the map shows a ☼ beside chalk, a perfect run on the dial, turned from that ☼, points to its patch.
 11. Markers go where I aim them, whichever sun the map shows.
+12. At every terminal size that the game accepts, the day's map has exactly one ☼, at its sun's bearing, unless that sun is behind cloud. It hides neither the hives nor one of today's markers.
 
 ## Other rules
 - Bees forage from 200 m to 2 km from the hives, and the aim covers the same range. They keep dancing for a patch that has been found.
@@ -31,7 +32,7 @@ SPEC.md is a brief, so these were decided here.
 - A marker that misses, but is within twice its reach, is reported as close, and earns nothing.
 - The hives may move to any of today's markers, even a miss, or to an earlier find that will still be in bloom. A place exactly where they stand isn't offered beside "stay here", but one a meter away is.
 - Each day a patch offers 8, 20 or 4 jars as it opens, blooms and fades. Hives get all of that at the patch, a quarter at 1 km and none at 2 km, whether or not it was found. Ending a day early doesn't reduce it.
-- Where two things share a cell of the map, it shows the first of these: the hives, today's marker, a patch, a miss, a flower's name.
+- Where two things share a cell of the map, it shows the first of these: the hives, today's marker, the ☼, a patch, a miss, a flower's name.
 - A name that would touch another goes on the other side of its patch, or is left out if there's no room there. Names on one row need a blank between them, and those on neighboring rows don't touch.
 - The last map fills its pane's width or height with the patches, the misses and the route. The hives' numbers go beside whatever they would cover, and days at one place share a label, as in "1,2".
 - Only the runs that end while a dancer is being followed are traced. Waiting an hour goes on following her.

@@ -4,7 +4,7 @@ import ./aim { Aim }
 import ./chalk { Chalk, sun_for_map }
 import ./comb_view { dial_span }
 import ./flowers { Day, Patch }
-import ./geometry { Meters, Point }
+import ./geometry { Angle, Meters, Point }
 import ./markers { Marker }
 import ./notebook { Answer }
 import ./palette { caption, faint, sunlit }
@@ -60,17 +60,12 @@ fn Projection.covers_any(self, text: Extent, places: [Point]) -> Bool {
 pub fn draw_by_day(edit sketch: Sketch, season: Season, aim: Aim, chalk: Chalk?) {
   map = Projection(sketch, season.hives(), dial_span)
   draw_compass(edit sketch, map)
-
-  sun_bearing = sun_for_map(chalk, season.level(), season.colony.now)
-  if sun_bearing is some(bearing) {
-    sun = map.center.toward(F64(bearing), sketch.radius() - 1.0)
-    sketch.line(map.center, sun, sunbeam, spacing: 3.0)
-    sketch.label(sun, " ☼ ", sunlit)
-  }
-
   draw_pointer(edit sketch, map, map.middle, aim.place(season.hives()), season.level().reach)
   draw_markers(edit sketch, map, season.markers.all, season.day())
   sketch.label(map.center, "⌂", sunlit)
+
+  sun_bearing = sun_for_map(chalk, season.level(), season.colony.now)
+  if sun_bearing is some(bearing) { draw_sun(edit sketch, map, bearing) }
 
   left = "▲ {season.markers_left()} left"
   sketch.write(sketch.columns - left.char_count() - 1, 0, left, caption)
@@ -167,6 +162,15 @@ fn draw_compass(edit sketch: Sketch, map: Projection) {
       sketch.label(rim, "{bearing}", faint)
     }
   }
+}
+
+// The ☼ covers whatever has its cell. The rim is farther out than the aim goes, so that's never
+// one of today's markers.
+fn draw_sun(edit sketch: Sketch, map: Projection, bearing: Angle) {
+  sun = map.center.toward(F64(bearing), sketch.radius() - 1.0)
+  sketch.line(map.center, sun, sunbeam, spacing: 3.0)
+  sketch.erase_dots(sun.extent(" ☼ "))
+  sketch.label(sun, "☼", sunlit)
 }
 
 // A line from the hives to a place, and a circle around it.

@@ -3,7 +3,7 @@ import ./flowers { Patch }
 import ./game { Game, down, half }
 import ./levels { Level }
 import ./palette
-import ./ruler { glyphs_of }
+import ./ruler { Glyph, glyphs_of }
 import ./season { season_among }
 
 // The honey and the word "close" are meant to hint at patches that haven't been found.
@@ -59,6 +59,10 @@ test "taking away the patches that I never find changes nothing that I see" (
   expect sights(edit emptied, patches, choice) == seen
 }
 
+fn is_suns_margin(glyphs: [Glyph], index: Size) -> Bool {
+  glyphs[index].char == ' ' and [index - 1, index + 1].any(side => glyphs.get(side)?.char == '☼')
+}
+
 // The tests that compare two countries' maps put the chalk away, since its sun is on the map.
 test "chalk changes nothing on the map but the sun" (level: Level, seed: u64) {
   var player = Game(level, seed)
@@ -67,7 +71,10 @@ test "chalk changes nothing on the map but the sun" (level: Level, seed: u64) {
     with_chalk = glyphs_of(player.frame(), 40, 80)
     without = glyphs_of(player.frame_without_chalk(), 40, 80)
     for index, glyph in with_chalk[..20 * 40] {
-      expect glyph == without[index] or [glyph.color, without[index].color].has(palette.gold)
+      expect glyph == without[index]
+        or [glyph.color, without[index].color].has(palette.gold)
+        or is_suns_margin(with_chalk, index)
+        or is_suns_margin(without, index)
     }
   }
 }

@@ -108,6 +108,13 @@ pub fn Sketch.ring(edit self, center: Spot, radius: F64, ink: Ink, spacing: F64 
   }
 }
 
+// Any text in these cells stays.
+pub fn Sketch.erase_dots(edit self, extent: Extent) {
+  for column in extent.column..extent.column + extent.width {
+    if @index_of(column, extent.row) is some(index) { @cells[index].dots = 0 }
+  }
+}
+
 // Colors the background of each cell, by the spot at its middle.
 pub fn Sketch.shade(edit self, color_at: fn(Spot) -> Color) {
   for index, edit cell in @cells {

@@ -34,6 +34,16 @@ test "a label covers the dots" {
   expect text == "⠉x⠉"
 }
 
+test "erasing takes the dots, and leaves a label" {
+  text = drawn((edit sketch) => {
+    sketch.line(at(0.0, 0.0), at(5.0, 0.0), low)
+    sketch.label(sketch.center(), "x", Style {})
+    sketch.erase_dots(Extent { column: -1, row: 0, width: 3 })
+  })
+
+  expect text == " x⠉"
+}
+
 test "headings are clockwise from up" {
   right = at(0.0, 0.0).toward(90.0, 5.0)
   expect nearest(right.x) == 5 and nearest(right.y) == 0

@@ -3,7 +3,7 @@ import ./chalk { sun_for_map }
 import ./chart { Chart, Columns, Rows, chalk_at, charts_of_season }
 import ./daylight { dusk, minute }
 import ./flowers { Flower }
-import ./game { Game }
+import ./game { Game, down }
 import ./geometry { Angle, Point, origin }
 import ./levels { Level }
 import ./season { season_among }
@@ -92,5 +92,19 @@ test "at every bearing and on any terminal, the sun clears its words and the far
 
     expect_sun_hives_and_markers(Chart.by_day(season, chalk_at(time), extra))
     while season.take_back_marker() {}
+  }
+}
+
+test "dusk shows the new flowers' spot where a name would be, whichever move is picked out" {
+  var player =
+    second_day(:orchard, 260, [(258, 1700), (15, 1750), (303, 1750), (78, 1700)], "borage, 1.75 km")
+  player.mark_all([(162, 1300), (249, 1050)])
+  expect player.press("ey").contains("1.01 km south-west")
+  for _ in 0..4 {
+    map = Chart.on_screen(edit player)
+    expect map.at(map.cell_of(map.season.hives().toward(237, 1010))) == '◇'
+    expect map.cells_with('◇').size == 2  // One is in the legend.
+    expect map.cells_with('✿').size == 5
+    expect player.press(down).contains("···◇ toward new flowers")
   }
 }

@@ -14,6 +14,11 @@ import ./sketch { Sketch, Spot }
 
 pub data Cell { column: Int, row: Int }
 
+// This is squared. A row is as high as two columns are wide.
+pub fn Cell.distance_to(self, other: Cell) -> Int {
+  (other.column - @column).pow(2) + (2 * (other.row - @row)).pow(2)
+}
+
 // `center` and `radius` are in dots.
 pub data Chart { season: Season, chalk: Chalk?, lines: List<List<Char>>, center: Spot, radius: F64 }
 
@@ -38,6 +43,12 @@ pub fn Chart.by_day(season: Season, chalk: Chalk?, extra: (Size, Size)) -> Chart
   Chart(season, chalk, lines_of(sketch))
 }
 
+pub fn Chart.at_dusk(season: Season, chosen: Point, extra: (Size, Size)) -> Chart {
+  var sketch = Sketch.new(37 + extra.0, 22 + extra.1, :usual)
+  map_view.draw_at_dusk(edit sketch, season, chosen)
+  Chart(season, none, lines_of(sketch))
+}
+
 fn lines_of(sketch: Sketch) -> List<List<Char>> {
   var frame = Frame.new((sketch.columns, sketch.rows))
   sketch.paint(edit frame)
@@ -50,8 +61,8 @@ pub fn chalk_at(time: Millis) -> Chalk {
 }
 
 // Plays a season with every marker out, most of them on a patch, and moves at random. Returns the
-// maps of each day with the present sun and with a page's from each hour, on the smallest terminal
-// and a larger one.
+// maps of each day, with the present sun and with a page's from each hour, and of each dusk, with
+// each move picked out. They're drawn for the smallest terminal and for a larger one.
 pub fn charts_of_season(level: Level, seed: u64, extra: (Columns, Rows)) -> List<Chart> {
   var season = Season.new(level, seed), rng = random.new(seed), charts = List<Chart>()
   loop {
@@ -67,6 +78,10 @@ pub fn charts_of_season(level: Level, seed: u64, extra: (Columns, Rows)) -> List
     season.end_day()
     if season.phase is :over { return charts }
     moves = season.destinations()
+    for chosen in [season.hives()] + moves.map(marker => marker.place) {
+      for size in [(0, 0), extra] { charts.push(Chart.at_dusk(season, chosen, size)) }
+    }
+
     season.start_next_day(moves.get(rng.below(moves.size + 1)))
   }
 }
@@ -87,6 +102,8 @@ fn Chart.new(season: Season, chalk: Chalk?, take lines: List<List<Char>>) -> Cha
   blank = Sketch.new(lines[0].size, lines.size, :usual)
   Chart { season, chalk, lines, center: blank.center(), radius: blank.radius() }
 }
+
+pub fn Chart.is_at_dusk(self) -> Bool { @season.phase is :evening }
 
 // This is none off the map.
 pub fn Chart.at(self, cell: Cell) -> Char? { (try @lines.get(cell.row)).get(cell.column) }
@@ -115,7 +132,7 @@ pub fn Chart.rim(self, bearing: Angle) -> Cell {
 pub fn Chart.cell_of(self, place: Point) -> Cell {
   hives = @season.hives()
   var span = 2400
-  if @season.phase is :evening {
+  if @is_at_dusk() {
     for far in @season.destinations().map(marker => marker.place) + [@season.next_bloom()] {
       span = max(span, hives.distance_to(far) + 400)
     }

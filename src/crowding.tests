@@ -1,8 +1,8 @@
 // What the map shows when several things want the same cells.
 import ./chalk { sun_for_map }
-import ./chart { Chart, Columns, Rows, chalk_at, charts_of_season }
+import ./chart { Cell, Chart, Columns, Rows, chalk_at, charts_of_season }
 import ./daylight { dusk, minute }
-import ./flowers { Flower }
+import ./flowers { Flower, Patch }
 import ./game { Game, down }
 import ./geometry { Angle, Point, origin }
 import ./levels { Level }
@@ -64,7 +64,9 @@ test "a find doesn't hide either sun" {
   expect player.press("3z").contains("page's sun 197°") and has_sun(edit player, 197)
 }
 
-fn Chart.sun(self) -> Angle? { sun_for_map(@chalk, @season.level(), @season.colony.now) }
+fn Chart.sun(self) -> Angle? {
+  if @is_at_dusk() { none } else { sun_for_map(@chalk, @season.level(), @season.colony.now) }
+}
 
 fn expect_sun_hives_and_markers(map: Chart) {
   expect map.cells_with('☼') == if map.sun() is some(bearing) { [map.rim(bearing)] } else { [] }
@@ -107,4 +109,46 @@ test "dusk shows the new flowers' spot where a name would be, whichever move is 
     expect map.cells_with('✿').size == 5
     expect player.press(down).contains("···◇ toward new flowers")
   }
+}
+
+fn expect_new_flowers(map: Chart) {
+  in_legend = Cell { column: 4, row: map.lines.size - 1 }
+  drawn = map.cells_with('◇').filter(cell => cell != in_legend)
+  expect drawn.size == 1
+
+  // It's in a free cell, and every cell that's nearer to the spot is taken.
+  taken = [map.cell_of(map.season.hives())] + map.symbols().map(((cell, _)) => cell)
+  spot = map.cell_of(map.season.next_bloom())
+  expect not taken.has(drawn[0])
+  for row, line in map.lines {
+    for column in 0..line.size {
+      cell = Cell { column, row }
+      if spot.distance_to(cell) < spot.distance_to(drawn[0]) { expect taken.has(cell) }
+    }
+  }
+}
+
+test "every dusk's map has one mark for the new flowers, in the free cell nearest to their spot" (
+  level: Level,
+  seed: u64,
+  extra: (Columns, Rows),
+) {
+  for map in charts_of_season(level, seed, extra) {
+    if map.is_at_dusk() { expect_new_flowers(map) } else { expect map.cells_with('◇').is_empty() }
+  }
+}
+
+test "the new flowers' mark gets past the hives, a find and a row of misses" {
+  extra = each((0, 0), (1920, 0), (0, 476), (520, 136))
+  spot = Point { east: 0, north: 1200 }
+  var season = season_among(:orchard, [Patch { flower: :clover, place: spot, first_day: 1 }])
+  for east in [0, -140, 140, 280] { _ = season.mark(Point { ..spot, east }) }
+  season.end_day()
+
+  // The hives stay beside the spot, or move onto it.
+  season.start_next_day(each(none, season.todays_markers().first()))
+  for east in [-140, 140, -280, 280] { _ = season.mark(Point { ..spot, east }) }
+  season.end_day()
+  expect season.next_bloom() == spot
+  expect_new_flowers(Chart.at_dusk(season, spot, extra))
 }

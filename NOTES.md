@@ -24,6 +24,7 @@ SPEC.md is a brief, so these were decided here.
 10. When the map shows a ☼ beside chalk, a perfect run on the dial, turned from that ☼, points to its patch.
 11. Markers go where I aim them, whichever sun the map shows.
 12. At every terminal size that the game accepts, the day's map has exactly one ☼, at its sun's bearing, unless that sun is behind cloud. It hides neither the hives nor one of today's markers.
+13. At every such size, dusk's map has exactly one ◇ besides the legend's, whichever move is picked out.
 
 ## Other rules
 - Bees forage from 200 m to 2 km from the hives, and the aim covers the same range. They keep dancing for a patch that has been found.

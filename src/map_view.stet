@@ -85,10 +85,15 @@ pub fn draw_at_dusk(edit sketch: Sketch, season: Season, chosen: Point) {
 
   bloom = map.spot(season.next_bloom())
   sketch.line(map.center, bloom, Ink { color: palette.cream, layer: 3 }, spacing: 2.0)
-  sketch.write(1, sketch.rows - 1, "··· toward new flowers", caption)
+  sketch.write(1, sketch.rows - 1, "···◇ toward new flowers", caption)
 
   draw_markers(edit sketch, map, season.markers.all, season.day())
   sketch.label(map.center, "⌂", sunlit)
+
+  symbols = symbol_places(map, season.markers.all)
+  free = bloom.extent("◇").nearby().first_where(extent => not map.covers_any(extent, symbols))
+    else panic("a season has fewer markers than there are cells nearby")
+  sketch.write(free.column, free.row, "◇", caption)
 }
 
 // The whole country at last, with the wagon's route and the patches that were missed. It points
@@ -182,8 +187,7 @@ fn draw_pointer(edit sketch: Sketch, map: Projection, hives: Point, place: Point
 
 // A later label covers an earlier one, so what the player can least do without is drawn last.
 fn draw_markers(edit sketch: Sketch, map: Projection, markers: [Marker], day: Day) {
-  finds = markers.filter_map(marker => if marker.outcome is :found(patch) { patch } else { none })
-  symbols = [map.middle] + finds.map(patch => patch.place) + missed_places(markers)
+  (finds, symbols) = (found_patches(markers), symbol_places(map, markers))
   draw_names(edit sketch, map, finds.filter(patch => patch.bloom_on(day) is not none), symbols)
 
   draw_misses(edit sketch, map, markers)
@@ -221,6 +225,14 @@ fn draw_names(edit sketch: Sketch, map: Projection, patches: [Patch], symbols: [
     sketch.write(extent.column, extent.row, name, Style { color: palette.color_of(patch.flower) })
     names.push(extent)
   }
+}
+
+fn symbol_places(map: Projection, markers: [Marker]) -> List<Point> {
+  [map.middle] + found_patches(markers).map(patch => patch.place) + missed_places(markers)
+}
+
+fn found_patches(markers: [Marker]) -> List<Patch> {
+  markers.filter_map(marker => if marker.outcome is :found(patch) { patch } else { none })
 }
 
 fn missed_places(markers: [Marker]) -> List<Point> {

@@ -119,6 +119,26 @@ pub fn Chart.cells_with(self, wanted: Char) -> List<Cell> {
   cells
 }
 
+// A run of letters and digits, and the cell that it begins in.
+pub data Word { text: Text, cell: Cell }
+
+pub fn Chart.words(self) -> List<Word> {
+  var words = List<Word>()
+  for row, line in @lines {
+    var text = ""
+    for column, char in line + [' '] {
+      if char is 'a'..='z' | 'A'..='Z' | '0'..='9' {
+        text.push_char(char)
+      } else if not text.is_empty() {
+        words.push(Word { text, cell: Cell { column: column - text.size, row } })
+        text = ""
+      }
+    }
+  }
+
+  words
+}
+
 fn cell_at(spot: Spot) -> Cell {
   Cell { column: nearest(spot.x).floor_div(2), row: nearest(spot.y).floor_div(4) }
 }

@@ -1,7 +1,7 @@
 // What the map shows when several things want the same cells.
 import ./chalk { sun_for_map }
-import ./chart { Cell, Chart, Columns, Rows, chalk_at, charts_of_season }
-import ./daylight { dusk, minute }
+import ./chart { Cell, Chart, Columns, Rows, Word, chalk_at, charts_of_season }
+import ./daylight { dusk, hour, minute }
 import ./flowers { Flower, Patch }
 import ./game { Game, down }
 import ./geometry { Angle, Point, origin }
@@ -151,4 +151,48 @@ test "the new flowers' mark gets past the hives, a find and a row of misses" {
   season.end_day()
   expect season.next_bloom() == spot
   expect_new_flowers(Chart.at_dusk(season, spot, extra))
+}
+
+fn words_on_row(edit player: Game, row: Int) -> Text {
+  Chart.on_screen(edit player)
+    .words()
+    .filter(word => word.cell.row == row)
+    .map(word => word.text)
+    .join(" ")
+}
+
+test "a name leaves no piece of a compass label, and the names that had room stay where they were" {
+  var player = clover_at_the_sun()
+  expect words_on_row(edit player, 17) == "210"
+  words = Chart.on_screen(edit player).words()
+  for (text, column, row) in [("borage", 4, 7), ("poppy", 26, 7), ("borage", 17, 10)] {
+    expect words.has(Word { text, cell: Cell { column, row } })
+  }
+
+  expect words.any(word => word.text == "clover")
+}
+
+test "a name slides in from the map's edge" {
+  var player = borage_at_the_sun()
+  expect words_on_row(edit player, 19) == "mustard borage"
+}
+
+test "a name keeps off dusk's legend" {
+  var player =
+    second_day(:orchard, 237, [(177, 1700), (6, 1650), (129, 1400), (327, 1650)], "mustard, 1.65")
+  player.mark_all([(159, 1300), (111, 1350), (255, 1350)])
+  expect player.press("ey").contains(" ···◇ toward new flowers")
+}
+
+test "a compass label is whole or left out as the sun passes it" {
+  var player = Game(:meadow, 7)
+  for (hours, minutes, sun, labels) in [
+    (9, 32, 143, "210 150"),
+    (9, 44, 146, "210"),
+    (10, 12, 153, "210"),
+    (11, 0, 165, "210 150"),
+  ] {
+    player.wait_until((hours - 6) * hour + minutes * minute)
+    expect has_sun(edit player, sun) and words_on_row(edit player, 17) == labels
+  }
 }

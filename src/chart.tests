@@ -2,7 +2,7 @@
 import random { Rng }
 import extra/tui { Frame }
 import ./aim { Aim }
-import ./chalk { Chalk }
+import ./chalk { Chalk, sun_for_map }
 import ./dance { Run }
 import ./daylight { Millis, dusk, hour, tick }
 import ./game { Game }
@@ -104,6 +104,10 @@ fn Chart.new(season: Season, chalk: Chalk?, take lines: List<List<Char>>) -> Cha
 }
 
 pub fn Chart.is_at_dusk(self) -> Bool { @season.phase is :evening }
+
+pub fn Chart.sun(self) -> Angle? {
+  if @is_at_dusk() { none } else { sun_for_map(@chalk, @season.level(), @season.colony.now) }
+}
 
 // This is none off the map.
 pub fn Chart.at(self, cell: Cell) -> Char? { (try @lines.get(cell.row)).get(cell.column) }

@@ -1,5 +1,4 @@
 // What the map shows when several things want the same cells.
-import ./chalk { sun_for_map }
 import ./chart { Cell, Chart, Columns, Rows, Word, chalk_at, charts_of_season }
 import ./daylight { dusk, hour, minute }
 import ./flowers { Flower, Patch }
@@ -62,10 +61,6 @@ test "a find doesn't hide either sun" {
   var player = borage_at_the_sun()
   expect has_sun(edit player, 195)
   expect player.press("3z").contains("page's sun 197°") and has_sun(edit player, 197)
-}
-
-fn Chart.sun(self) -> Angle? {
-  if @is_at_dusk() { none } else { sun_for_map(@chalk, @season.level(), @season.colony.now) }
 }
 
 fn expect_sun_hives_and_markers(map: Chart) {

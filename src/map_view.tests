@@ -287,9 +287,8 @@ type Offset = Int where -900 <= it <= 900
 test "names never run together, however crowded the map is" (offsets: [(Offset, Offset); 4]) {
   places = offsets.map(((east, north)) => at(east, 1000 + north / 2))
   for keys in ["e", "e\r"] {
-    // A symbol may cover part of a name.
     words = names_drawn(places, keys)
-    expect not words.is_empty() and words.all(word => "primrose".contains(word))
+    expect not words.is_empty() and words.all(word => word == "primrose")
   }
 }
 

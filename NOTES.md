@@ -10,6 +10,8 @@ SPEC.md is a brief, so these were decided here.
 - **How often may guessing win?** Seldom, but not never. A player who ignores the dances, and knows where patches tend to grow, wins about one season in eleven on the first two levels, and one in seventy on the others. Higher goals would cut that, and be harder on beginners.
 - **Does the map show a page's sun that was behind cloud?** No, although it's wanted on every level, since that would break rule 9. Nor does it show the present sun there, which would break rule 10. So that chalk has no ☼, beam or "page's sun" beside it. What counts is the sky at the average of the runs' starts, so a page that straddles a cloud's edge may say "seen at" and still have its sun on the map.
 - **Which is the "perfect run" of rule 10, when the sun moves during a dance?** The one by the page's sun, as when looking back. A page's own runs stay as danced, so the first and last of a long dance may lean about 10° to either side, and their middle holds.
+- **What if a find or a miss lies under dusk's legend?** The legend has to be whole, so it covers them, as "page's sun" does by day. The legend could move aside instead.
+- **Does a find that's off the map get its name at the edge?** No. A name slides in only while its ✿'s cell is on the map, or it would put the patch where it isn't.
 
 ## Rules that must always hold
 1. A bee dances only for a real patch that she has visited, while its flowers were open.
@@ -25,6 +27,7 @@ SPEC.md is a brief, so these were decided here.
 11. Markers go where I aim them, whichever sun the map shows.
 12. At every terminal size that the game accepts, the day's map has exactly one ☼, at its sun's bearing, unless that sun is behind cloud. It hides neither the hives nor one of today's markers.
 13. At every such size, dusk's map has exactly one ◇ besides the legend's, whichever move is picked out.
+14. Every word and number on the day's map and on dusk's is whole.
 
 ## Other rules
 - Bees forage from 200 m to 2 km from the hives, and the aim covers the same range. They keep dancing for a patch that has been found.
@@ -33,8 +36,10 @@ SPEC.md is a brief, so these were decided here.
 - A marker that misses, but is within twice its reach, is reported as close, and earns nothing.
 - The hives may move to any of today's markers, even a miss, or to an earlier find that will still be in bloom. A place exactly where they stand isn't offered beside "stay here", but one a meter away is.
 - Each day a patch offers 8, 20 or 4 jars as it opens, blooms and fades. Hives get all of that at the patch, a quarter at 1 km and none at 2 km, whether or not it was found. Ending a day early doesn't reduce it.
-- Where two things share a cell of the map, it shows the first of these: the hives, today's marker, the ☼, a patch, a miss, a flower's name.
-- A name that would touch another goes on the other side of its patch, or is left out if there's no room there. Names on one row need a blank between them, and those on neighboring rows don't touch.
+- Where two symbols share a cell of the map, it shows the first of these: the hives, today's marker, the ☼, a patch, a miss. Dusk's legend, the count of markers left and "page's sun" may cover a find or a miss in their corners.
+- A blooming find's name goes on its far side from the hives, or else on the near side, and slides in from the map's edge. It's left out if both sides have a symbol or another word in the way, and an earlier find's name goes first.
+- A compass label is left out if a symbol or another word is in its way.
+- Words on one row of the map need a blank between them, and those on neighboring rows don't touch. A symbol may stand right beside a word, and any text covers dots.
 - The last map fills its pane's width or height with the patches, the misses and the route. The hives' numbers go beside whatever they would cover, and days at one place share a label, as in "1,2".
 - Only the runs that end while a dancer is being followed are traced. Waiting an hour goes on following her.
 - A dance gets a page in the notebook when the first such run ends. Following it again brings its chalk back and adds to that page. Pages are numbered from 1 each day, without limit.

@@ -160,7 +160,7 @@ test "a name leaves no piece of a compass label, and the names that had room sta
   var player = clover_at_the_sun()
   expect words_on_row(edit player, 17) == "210"
   words = Chart.on_screen(edit player).words()
-  for (text, column, row) in [("borage", 4, 7), ("poppy", 26, 7), ("borage", 17, 10)] {
+  for (text, column, row) in [("borage", 4, 7), ("poppy", 25, 7), ("borage", 17, 10)] {
     expect words.has(Word { text, cell: Cell { column, row } })
   }
 

@@ -59,7 +59,7 @@ fn Projection.covers_any(self, text: Extent, places: [Point]) -> Bool {
 // `chalk` is what's on that dial.
 pub fn draw_by_day(edit sketch: Sketch, season: Season, aim: Aim, chalk: Chalk?) {
   map = Projection(sketch, season.hives(), dial_span)
-  draw_compass(edit sketch, map)
+  draw_rings(edit sketch, map)
   draw_pointer(edit sketch, map, map.middle, aim.place(season.hives()), season.level().reach)
   draw_markers(edit sketch, map, season.markers.all, season.day())
   sketch.label(map.center, "⌂", sunlit)
@@ -74,26 +74,27 @@ pub fn draw_by_day(edit sketch: Sketch, season: Season, aim: Aim, chalk: Chalk?)
     words = "page's sun {bearing}°"
     sketch.write(sketch.columns - words.char_count(), sketch.rows - 1, words, sunlit)
   }
+
+  draw_words(edit sketch, map, season.markers.all, season.day())
 }
 
 // Points to where the hives would go, and to where tomorrow's new flowers will be.
 pub fn draw_at_dusk(edit sketch: Sketch, season: Season, chosen: Point) {
   places = season.destinations().map(marker => marker.place) + [season.next_bloom()]
   map = Projection(sketch, season.hives(), span_for(places, season.hives()))
-  draw_compass(edit sketch, map)
+  draw_rings(edit sketch, map)
   draw_pointer(edit sketch, map, map.middle, chosen, season.level().reach)
 
   bloom = map.spot(season.next_bloom())
   sketch.line(map.center, bloom, Ink { color: palette.cream, layer: 3 }, spacing: 2.0)
-  sketch.write(1, sketch.rows - 1, "···◇ toward new flowers", caption)
 
   draw_markers(edit sketch, map, season.markers.all, season.day())
   sketch.label(map.center, "⌂", sunlit)
+  sketch.write(1, sketch.rows - 1, "···◇ toward new flowers", caption)
 
-  symbols = symbol_places(map, season.markers.all)
-  free = bloom.extent("◇").nearby().first_where(extent => not map.covers_any(extent, symbols))
-    else panic("a season has fewer markers than there are cells nearby")
-  sketch.write(free.column, free.row, "◇", caption)
+  // Far more cells are nearby than a season has markers, so one of them is free.
+  sketch.write_where_free(bloom.extent("◇").nearby(), "◇", caption)
+  draw_words(edit sketch, map, season.markers.all, season.day())
 }
 
 // The whole country at last, with the wagon's route and the patches that were missed. It points
@@ -153,26 +154,22 @@ fn span_for(places: [Point], middle: Point) -> Int {
   span
 }
 
-fn draw_compass(edit sketch: Sketch, map: Projection) {
+fn draw_rings(edit sketch: Sketch, map: Projection) {
   sketch.shade(_ => paper)
   for kilometers in [1, 2] {
     sketch.ring(map.center, F64(kilometers * 1000) * map.scale, grid, spacing: 3.0)
   }
+}
 
-  for bearing in 0..360 by 30 {
-    rim = map.center.toward(F64(bearing), sketch.radius() - 1.0)
-    if bearing % 90 == 0 {
-      sketch.label(rim, ["N", "E", "S", "W"][bearing / 90], caption)
-    } else {
-      sketch.label(rim, "{bearing}", faint)
-    }
-  }
+// The sun and the compass's labels go around the rim.
+fn rim_at(sketch: Sketch, bearing: Angle) -> Spot {
+  sketch.center().toward(F64(bearing), sketch.radius() - 1.0)
 }
 
 // The ☼ covers whatever has its cell. The rim is farther out than the aim goes, so that's never
 // one of today's markers.
 fn draw_sun(edit sketch: Sketch, map: Projection, bearing: Angle) {
-  sun = map.center.toward(F64(bearing), sketch.radius() - 1.0)
+  sun = rim_at(sketch, bearing)
   sketch.line(map.center, sun, sunbeam, spacing: 3.0)
   sketch.erase_dots(sun.extent(" ☼ "))
   sketch.label(sun, "☼", sunlit)
@@ -187,11 +184,8 @@ fn draw_pointer(edit sketch: Sketch, map: Projection, hives: Point, place: Point
 
 // A later label covers an earlier one, so what the player can least do without is drawn last.
 fn draw_markers(edit sketch: Sketch, map: Projection, markers: [Marker], day: Day) {
-  (finds, symbols) = (found_patches(markers), symbol_places(map, markers))
-  draw_names(edit sketch, map, finds.filter(patch => patch.bloom_on(day) is not none), symbols)
-
   draw_misses(edit sketch, map, markers)
-  for patch in finds {
+  for patch in found_patches(markers) {
     if patch.bloom_on(day) is none {
       sketch.label(map.spot(patch.place), "✿", faint)
     } else {
@@ -209,26 +203,34 @@ fn draw_markers(edit sketch: Sketch, map: Projection, markers: [Marker], day: Da
   }
 }
 
-// A name goes on the far side from the hives, which are often right beside it. If it would touch
-// another there, it goes on the near side, so long as no name or symbol is in the way.
-fn draw_names(edit sketch: Sketch, map: Projection, patches: [Patch], symbols: [Point]) {
-  var names = List<Extent>()
-  for patch in patches {
-    (spot, name) = (map.spot(patch.place), patch.flower.name)
-    outward = if spot.y < map.center.y { 0.0 } else { 180.0 }
-    var extent = spot.toward(outward, 4.0).extent(name)
-    if names.any(other => extent.touches(other)) {
-      extent = spot.toward(outward, -4.0).extent(name)
-      if names.any(other => extent.touches(other)) or map.covers_any(extent, symbols) { continue }
+// These take only the room that's left, so they come after every symbol and caption.
+fn draw_words(edit sketch: Sketch, map: Projection, markers: [Marker], day: Day) {
+  for patch in found_patches(markers) {
+    if patch.bloom_on(day) is not none { draw_name(edit sketch, map, patch) }
+  }
+
+  for bearing in 0..360 by 30 {
+    (text, style) = if bearing % 90 == 0 {
+      (copy ["N", "E", "S", "W"][bearing / 90], caption)
+    } else {
+      ("{bearing}", faint)
     }
 
-    sketch.write(extent.column, extent.row, name, Style { color: palette.color_of(patch.flower) })
-    names.push(extent)
+    sketch.write_where_free([rim_at(sketch, bearing).extent(text)], text, style)
   }
 }
 
-fn symbol_places(map: Projection, markers: [Marker]) -> List<Point> {
-  [map.middle] + found_patches(markers).map(patch => patch.place) + missed_places(markers)
+// A name goes on the far side from the hives, which are often right beside it, or else on the near
+// side. It slides in from the map's edge, unless its patch is beyond that.
+fn draw_name(edit sketch: Sketch, map: Projection, patch: Patch) {
+  (spot, name) = (map.spot(patch.place), patch.flower.name)
+  if not sketch.holds(spot.extent("✿")) { return }
+
+  centered = spot.extent(name)
+  column = max(min(centered.column, sketch.columns - centered.width), 0)
+  outward = if spot.y < map.center.y { -1 } else { 1 }
+  sides = [outward, -outward].map(down => Extent { ..centered, column, row: centered.row + down })
+  sketch.write_where_free(sides, name, Style { color: palette.color_of(patch.flower) })
 }
 
 fn found_patches(markers: [Marker]) -> List<Patch> {

@@ -59,8 +59,11 @@ test "taking away the patches that I never find changes nothing that I see" (
   expect sights(edit emptied, patches, choice) == seen
 }
 
-fn is_suns_margin(glyphs: [Glyph], index: Size) -> Bool {
-  glyphs[index].char == ' ' and [index - 1, index + 1].any(side => glyphs.get(side)?.char == '☼')
+// Whether the ☼ has rubbed out the dots beside it here, or a compass label has given way to it.
+fn is_cleared_by_sun(glyphs: [Glyph], other: [Glyph], index: Size) -> Bool {
+  sun = glyphs.find_where(glyph => glyph.char == '☼') else return false
+  if other[index].char.is_digit() { return (sun - index).abs() <= 2 }
+  glyphs[index].char == ' ' and (sun - index).abs() == 1
 }
 
 // The tests that compare two countries' maps put the chalk away, since its sun is on the map.
@@ -73,8 +76,8 @@ test "chalk changes nothing on the map but the sun" (level: Level, seed: u64) {
     for index, glyph in with_chalk[..20 * 40] {
       expect glyph == without[index]
         or [glyph.color, without[index].color].has(palette.gold)
-        or is_suns_margin(with_chalk, index)
-        or is_suns_margin(without, index)
+        or is_cleared_by_sun(with_chalk, without, index)
+        or is_cleared_by_sun(without, with_chalk, index)
     }
   }
 }

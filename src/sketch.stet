@@ -52,6 +52,18 @@ pub data Ink { color: Color, layer: u8, is_dim: Bool = false }
 data Cell { background: Color, dots: u8 = 0, ink: Ink = Ink { color: :usual, layer: 0 } }
 data Label { column: Int, row: Int, text: Text, style: Style }
 
+fn Label.extent(self) -> Extent {
+  Extent { column: @column, row: @row, width: @text.char_count() }
+}
+
+// A symbol may stand right beside a word, but two words need a blank between them.
+fn Label.clashes_with(self, other: Label) -> Bool {
+  (mine, theirs) = (@extent(), other.extent())
+  if @is_word() and other.is_word() { mine.touches(theirs) } else { mine.overlaps(theirs) }
+}
+
+fn Label.is_word(self) -> Bool { @text.bytes.any(byte => byte.is_letter() or byte.is_digit()) }
+
 pub type Sketch {
   pub readonly columns: Size,
   pub readonly rows: Size,
@@ -150,6 +162,23 @@ pub fn Sketch.write(edit self, column: Int, row: Int, text: Str, style: Style) {
 pub fn Sketch.label(edit self, spot: Spot, text: Str, style: Style) {
   extent = spot.extent(text)
   @write(extent.column, extent.row, text, style)
+}
+
+// Writes text in the first of these places where it's whole, and clear of all the text so far. If
+// there's no such place, it's left out.
+pub fn Sketch.write_where_free(edit self, places: [Extent], text: Str, style: Style) {
+  for place in places {
+    label = Label { column: place.column, row: place.row, text, style }
+    if @holds(label.extent()) and not @labels.any(other => label.clashes_with(other)) {
+      @labels.push(label)
+      return
+    }
+  }
+}
+
+// Whether all of these cells are on the sketch.
+pub fn Sketch.holds(self, extent: Extent) -> Bool {
+  0 <= extent.column <= @columns - extent.width and 0 <= extent.row < @rows
 }
 
 pub fn Sketch.paint(self, edit frame: Frame) {

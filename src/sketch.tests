@@ -44,6 +44,24 @@ test "erasing takes the dots, and leaves a label" {
   expect text == " x⠉"
 }
 
+test "text takes the first place where it's whole and clear, and words keep a blank between them" {
+  (first, second, expected) = each(
+    ("✿", "ab", "✿ab"),
+    ("a", "◇", "a◇"),
+    ("a", "1", "a 1"),
+    ("a", "bc", "a"),
+    ("✿", "abc", "✿"),
+  )
+
+  places = [-1, 0, 1, 2].map(column => Extent { column, row: 0, width: second.char_count() })
+  text = drawn((edit sketch) => {
+    sketch.write(0, 0, first, Style {})
+    sketch.write_where_free(places, second, Style {})
+  })
+
+  expect text == expected
+}
+
 test "headings are clockwise from up" {
   right = at(0.0, 0.0).toward(90.0, 5.0)
   expect nearest(right.x) == 5 and nearest(right.y) == 0

@@ -37,7 +37,7 @@ test "dusk reports each marker, the harvest and what each move would give" {
     "▸ stay here 4 jars",
     "clover, 1.00 km east 18 jars",
     "clover, 1.25 km east 17 jars",
-    "grass, 1.00 km south 1 jar",
+    "close miss, 1.00 km south 1 jar",
     "grass, 1.00 km west 0 jars",
   ]
 }
@@ -47,7 +47,7 @@ test "the hives go to the place whose line is picked out" {
     ("", "stay here", 0, 0),
     (down, "clover, 1.00 km east", 1000, 0),
     (down + down, "clover, 1.25 km east", 1250, 0),
-    (up + up, "grass, 1.00 km south", 0, -1000),
+    (up + up, "close miss, 1.00 km south", 0, -1000),
     (up, "grass, 1.00 km west", -1000, 0),
     (up + down, "stay here", 0, 0),
   )
@@ -94,4 +94,12 @@ test "dusk doesn't offer the place where the hives stand, except to stay" {
   screen = player.press("\rey")
   expect screen.contains("Dusk on day 2") and screen.contains("▸ stay here")
   expect not screen.contains("0.00 km") and player.press(down) == screen
+}
+
+test "the moves tell a close miss from grass" {
+  var player = Game(:meadow, 176)
+  player.mark_all([(111, 1700), (0, 200)])
+  lines = words_of(player.press("ey"))
+  expect lines[1..3] == ["× nothing, but flowers are close 0", "× nothing but grass 0"]
+  expect lines.last_items(2) == ["close miss, 1.70 km east 0 jars", "grass, 0.20 km north 0 jars"]
 }

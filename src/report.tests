@@ -1,5 +1,7 @@
 import ./flowers { Patch }
 import ./game { Game, down, right, up }
+import ./geometry { Angle, origin }
+import ./levels { Level }
 import ./season { season_among }
 
 const clover = Patch { flower: :clover, place: Point { east: 1100, north: 0 }, first_day: 1 }
@@ -102,4 +104,30 @@ test "the moves tell a close miss from grass" {
   lines = words_of(player.press("ey"))
   expect lines[1..3] == ["× nothing, but flowers are close 0", "× nothing but grass 0"]
   expect lines.last_items(2) == ["close miss, 1.70 km east 0 jars", "grass, 0.20 km north 0 jars"]
+}
+
+type Flight = Int where 200 <= it <= 2000
+
+test "each move is named for what the report says of its marker, and fits on its line" (
+  level: Level,
+  seed: u64,
+  aims: [(Angle, Flight); 3],
+) {
+  var played = Season.new(level, seed)
+  for (bearing, distance) in aims { _ = played.mark(origin.toward(bearing, distance)) }
+  played.end_day()
+  var player = Game.playing(played)
+  lines = words_of(player.screen())
+  for index, move in lines.last_items(3) {
+    result = lines[1 + index]
+    name = if result.starts_with("✿") {
+      result.trim_prefix("✿ ").cut(',').0
+    } else if result.contains("flowers are close") {
+      "close miss"
+    } else {
+      "grass"
+    }
+
+    expect move.starts_with("{name}, ") and not move.contains("…")
+  }
 }

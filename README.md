@@ -14,7 +14,7 @@ It needs a UTF-8 terminal of at least 80 by 24, with a font that has braille. A 
 - **Runs.** Each is a little off, so take their middle. A bee makes 6 for a patch that's opening, 9 for one in full bloom, and 4 for one that's fading.
 - **The notebook.** Each dance that you watch gets a page, which keeps its chalk. Pin pages to see their runs over another's, turned to allow for the sun. Averaging them, and judging whether they're one patch, is up to you. A marker that you place with a page open, or its dance in close-up, is a ▲ in that pollen's color, and one that belongs to no page is a △. When the season is over, each page shows where its patch really was.
 - **The map's sun.** While the dial has chalk, on a page or in close-up, the map's ☼ and its beam stand at that page's sun, and the corner says so, as in "page's sun 122°". That's the sun at the average of its runs' starts, so turn their middle from the ☼, however old they are. If that sun was behind cloud, the map has no ☼, and you go by the page's time. With no chalk, the map has the present sun, as the top line always does.
-- **Dusk.** The first marker on each patch earns 10 jars of honey. Then move the hives to a marker, or stay. They gather most beside a full bloom, and the beekeeper says roughly where tomorrow's new patches will open. On the map, a dotted line leads from the hives to a ◇ at the spot that they'll open around. If the hives, a find or a miss has that cell, the ◇ takes the nearest free one.
+- **Dusk.** The first marker on each patch earns 10 jars of honey. Then move the hives to a marker, or stay. A miss with flowers near it is listed as a "close miss", and any other as "grass". The hives gather most beside a full bloom, and the beekeeper says roughly where tomorrow's new patches will open. On the map, a dotted line leads from the hives to a ◇ at the spot that they'll open around. If the hives, a find or a miss has that cell, the ◇ takes the nearest free one.
 
 Gather the level's goal to win the season. There are four levels, each with wilder dancers and less help than the last.
 
@@ -41,7 +41,7 @@ Gather the level's goal to win the season. There are four levels, each with wild
 - **Markers.** While the day has markers left, one goes where it's aimed, from where the hives stand that day, and belongs to the page that's open or in close-up, if there is one. It stays there unless you take it back, which removes just the day's latest. At dusk it's judged, once, by the season's own patches and the level's reach:
   - It finds the nearest blooming patch within reach that no earlier marker has found, if there is one. No patch rewards two markers.
   - "Found already" names a blooming patch within reach, and means that earlier markers found every such patch.
-  - "Flowers are close" means that no blooming patch is within reach, but one is within twice that. "Nothing but grass" means that none is even that near. The list of places to move to calls both "grass".
+  - "Flowers are close" means that no blooming patch is within reach, but one is within twice that. "Nothing but grass" means that none is even that near.
 - **Hives.** They move only overnight, and only to the marker that you chose: one of that day's, or an earlier find that will still be in bloom. A marker exactly where they stand isn't offered, since that's the same as staying.
 - **Honey.** It's 10 jars for each find, and one harvest a day from where the hives stood. A forecast counts only finds, and never promises more than the hives will get. Exactly the goal is enough to win.
 - **The map.** By day and at dusk, its drawing tells nothing about the patches beyond your markers' results and pollen, the chalk that's on the dial, and the spot that new flowers will open around. The whole country is drawn only when the season is over.

@@ -54,7 +54,8 @@ pub fn choices(season: Season, chosen: Size) {
 fn destination_name(hives: Point, marker: Marker) -> Text {
   what = match marker.outcome {
     :found(patch) | :already_found(patch) => patch.flower.name
-    :near_miss | :bare | :unchecked => "grass"
+    :near_miss => "close miss"
+    :bare | :unchecked => "grass"
   }
 
   "{what}, {way_to(hives, marker.place)}"

@@ -47,6 +47,16 @@ test "following a dancer times the runs that are seen, and keeps them after she 
   expect game.press("\x1b").contains("runs err by up to 8° and 8%")
 }
 
+const no_hurry = "Her chalk keeps in the notebook until dusk. Tab finds a dancer."
+
+fn advice_on(screen: Str) -> Text { screen.lines()[22].trim() }
+
+test "once a dancer has gone, the advice doesn't hurry me" {
+  var game = Game()
+  screen = game.press("pz2zp")
+  expect screen.contains("she has gone") and advice_on(screen) == no_hurry
+}
+
 test "Tab goes to the next dancer, and her own number doesn't wipe the chalk" {
   var game = Game()
   _ = game.watch(12s)

@@ -57,6 +57,26 @@ test "once a dancer has gone, the advice doesn't hurry me" {
   expect screen.contains("she has gone") and advice_on(screen) == no_hurry
 }
 
+type Hours = Int where 1 <= it <= 9
+
+test "the advice says that her chalk keeps just when she has left some, and it does keep" (
+  level: Level,
+  seed: u64,
+  start: Hours,
+) {
+  var game = Game(level, seed)
+  screen = game.press("{"z".repeat(start)}\tzz")
+  chalk = game.app.chalk() else return
+  has_left_chalk = screen.contains("she has gone") and not chalk.runs.is_empty()
+  expect (advice_on(screen) == no_hurry) == has_left_chalk
+  if not has_left_chalk { return }
+
+  _ = game.press("\x1b")
+  game.wait_until(daylight.dusk - tick)
+  _ = game.press("n")
+  expect game.app.chalk() == chalk
+}
+
 test "Tab goes to the next dancer, and her own number doesn't wipe the chalk" {
   var game = Game()
   _ = game.watch(12s)

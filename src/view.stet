@@ -206,7 +206,7 @@ fn advice(app: App) -> Text {
       return "You caught only the end of her dance. Tab finds another dancer."
     }
 
-    return "Her chalk holds for where the sun was, so mark it soon. Tab finds a dancer."
+    return "Her chalk keeps in the notebook until dusk. Tab finds a dancer."
   }
 
   if app.season.colony.foragers.any(activity => activity is :dancing(_)) {

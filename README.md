@@ -57,8 +57,9 @@ The next day starts only in the evening, and only at a marker that exists. The p
 - That the bees do dance for every patch in range, on every day of a season.
 - The keys, and everything on the screen. Tests measure where the chalk, the dancers, the sun, the aim, the markers and the finds are drawn, read the reports, and find patches from nothing but the screen.
 - Turning and numbering the pages, the markers' shapes and colors, and what a page says once the season is over. Random play is also compared with a plain model of what was watched.
-- That the map's ☼, beam and words go by the page's sun, that perfect runs turned from that ☼ point to their patch, and that chalk changes nothing else on the map.
+- That the map's ☼, beam and words go by the page's sun, that perfect runs turned from that ☼ point to their patch, and that chalk changes nothing else on the first day's map, apart from a compass label that gives way to the ☼.
 - That a page on the screen gives away neither its patch nor a hidden sun.
-- That names on the map don't run together, and that the last map fills its pane and shows every patch and number.
+- That the day's map has its one ☼ and dusk's map its one ◇, however crowded they are, and that every word and number on them is whole. These are tried on random seasons, at many sizes of terminal.
+- That the last map fills its pane and shows every patch and number.
 - That the rest of the evening's screen gives away no patch. The honey, the word "close" and the spot that new flowers will open around are meant as hints.
 - That the goals are fair. Simulated players who read the dances win at least three seasons in four, and those who guess or forget the sun at most one in ten. One who guesses, but knows where patches tend to grow, wins at most one in five.

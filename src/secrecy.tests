@@ -11,7 +11,7 @@ fn without_hints(dusk: Str) -> Text {
   var text = ""
   for line in dusk.lines()[1..] {
     is_hint = line.contains("the hives gathered") or line.contains("× nothing")
-    for char in line.pad_end(80).char_list()[if is_hint { 43 } else { 0 }..] {
+    for char in as_grass(line).pad_end(80).char_list()[if is_hint { 43 } else { 0 }..] {
       text.push_char(char)
     }
 
@@ -19,6 +19,13 @@ fn without_hints(dusk: Str) -> Text {
   }
 
   text
+}
+
+// The line as it would be if its move, a close miss, were grass. The jars stay in their column.
+fn as_grass(line: Str) -> Text {
+  (before, some(after)) = line.cut_text("close miss") else return line
+  (way, some(rest)) = after.cut_text("  ") else panic("the jars follow")
+  "{before}{"grass{way}".pad_end("close miss{way}".size)}  {rest}"
 }
 
 // Plays up to the last dusk. Returns each map that was seen by day, and each evening's whole

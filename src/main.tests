@@ -27,6 +27,27 @@ test "--seed chooses the country" {
   expect main() == 0 and Stdout.out.contains("987654321")
 }
 
+test "a seed has to be an integer that's in range" {
+  (seed, message) = each(
+    ("x", "--seed has to be an integer"),
+    ("-1", "--seed is out of range"),
+    ("18446744073709551616", "--seed is out of range"),
+  )
+
+  Env.arguments = ["--seed", seed]
+  expect main() == 2 and Log.lines.any(line => line.contains(message))
+  expect Stdout.out.is_empty()
+}
+
+test "q is a success once the terminal has become too small" {
+  run_as_written()
+  Stdin.after(1s, "\r")
+  Terminal.after(2s, 80, 23)
+  Signals.after(2s, :winch)
+  Stdin.after(3s, "q")
+  expect main() == 0 and Stdout.out.contains("Enlarge it, or press q.")
+}
+
 test "Ctrl-C isn't a success" {
   run_as_written()
   Stdin.after(1s, "\x03")

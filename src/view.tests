@@ -29,6 +29,14 @@ test "the day waits while the terminal is too small" {
   expect game.app.season.colony.now == 0
 }
 
+test "a terminal that's a row too short says so, and q quits" {
+  var game = Game()
+  game.session.resize((80, 23))
+  expect game.screen().trim() == "The bees need a terminal of 80 by 24. Enlarge it, or press q."
+  _ = game.press("q")
+  expect game.session.has_quit()
+}
+
 test "following a dancer times the runs that are seen, and keeps them after she has gone" {
   var game = Game()
   _ = game.press("\t")
@@ -50,6 +58,41 @@ test "following a dancer times the runs that are seen, and keeps them after she 
 const no_hurry = "Her chalk keeps in the notebook until dusk. Tab finds a dancer."
 
 fn advice_on(screen: Str) -> Text { screen.lines()[22].trim() }
+
+test "the advice says when nobody is dancing, when the game is paused, and how to follow" {
+  var game = Game(:meadow, 7)
+  expect game.screen().contains("06:00")
+  expect advice_on(game.screen())
+    == "Nobody is dancing. The foragers are out, or no flowers are open in range."
+  expect advice_on(game.press("p")) == "Paused. You can still aim and mark. Press p to go on."
+  expect advice_on(game.press("zp"))
+    == "Press a dancer's number to follow her. Its color shows her pollen."
+}
+
+test "the advice says when I caught no run of a dance" {
+  var game = Game(:meadow, 7)
+  screen = game.press("pz1zp")
+  expect screen.contains("she has gone") and screen.contains("no runs timed")
+  expect advice_on(screen) == "You caught only the end of her dance. Tab finds another dancer."
+}
+
+test "on a page, the advice says what pinning does" {
+  var game = Game(:meadow, 7)
+  expect advice_on(game.press("pzz2znp"))
+    == "Pin a page to see its runs on the others, turned to allow for the sun."
+}
+
+test "in close-up, each level has its own advice" {
+  (level, words) = each(
+    (Level.meadow, "Steer the blue + into the middle of her runs, and mark. a d w s move it fast."),
+    (:orchard, "Judge her angle on the dial, and aim to match it. A second is a kilometer."),
+    (:valley, "Add her angle to where the sun was. Each second of waggling is a kilometer."),
+    (:moor, "The sun is at 90° at 06:00 and 180° at noon, and turns 15° an hour."),
+  )
+
+  var game = Game(level, 7)
+  expect advice_on(game.press("pz\tp")) == words
+}
 
 test "once a dancer has gone, the advice doesn't hurry me" {
   var game = Game()
@@ -210,6 +253,13 @@ test "the clock stops for help and for questions" {
   }
 }
 
+test "q closes the help, and doesn't ask about giving up" {
+  var game = Game()
+  day = game.screen()
+  expect game.press("?").contains("How to read a dance")
+  expect game.press("q") == day and not day.contains("Give up this season?")
+}
+
 test "giving up returns to the menu with no score, and the next country is new" {
   var game = Game()
   patches = game.patches()
@@ -258,6 +308,21 @@ test "the seed that's shown at the end gives the same country again" {
 test "the longest seed is shown in full" {
   var game = Game(:meadow, 18446744073709551615)
   expect game.press("ey\rey").contains("18446744073709551615")
+}
+
+test "the seed after the longest is 0, and q leaves a finished season with no question" {
+  var game = Game(:meadow, 18446744073709551615)
+  expect game.press("qy\rey\rey").contains("Replay it with --seed 0 ")
+  screen = game.press("q")
+  expect screen.contains("▸ Clover Meadow") and screen.contains("best 4 of 50")
+  expect not screen.contains("Give up") and not game.session.has_quit()
+}
+
+test "the menu goes around from the first level to the last, and back" {
+  var game = Game { app: App.new(1), session: ui.Session.new((80, 24)) }
+  screen = game.press(up)
+  expect screen.contains("▸ Cloudy Moor") and screen.contains("4 days to gather 150 jars")
+  expect game.press(down).contains("▸ Clover Meadow")
 }
 
 test "the bees behind the menu never stop" {

@@ -1,5 +1,5 @@
 // Reads back the sun that the map shows beside the chalk.
-import ./game { Game, half, right }
+import ./game { Game, right }
 import ./geometry { origin, turn_between }
 import ./notebook { aim_at_lime, follow_new_dance, has_all, markers_drawn, three_pages, time_at }
 import ./palette
@@ -27,12 +27,11 @@ fn has_sun(edit player: Game, bearing: Angle?) -> Bool {
   suns.size == 1
     and turn_between(wanted, origin.bearing_to(suns[0])).abs() <= 1
     and map.lie_toward(beam, wanted)
-    and half(player.screen(), 40).count("☼") == 1
+    and player.map().text().count("☼") == 1
 }
 
 fn has_pages_sun(edit player: Game, bearing: Angle) -> Bool {
-  has_sun(edit player, bearing)
-    and half(player.screen(), 40).lines()[19].ends_with("page's sun {bearing}°")
+  has_sun(edit player, bearing) and player.map().last_line().ends_with("page's sun {bearing}°")
 }
 
 fn has_unnamed_sun(edit player: Game, bearing: Angle?) -> Bool {
@@ -156,7 +155,7 @@ test "dusk's map and the last map have no sun" {
   var player = three_pages()
   for keys in ["ey", "\rz\tzey", "n"] {
     screen = player.press(keys)
-    expect not half(screen, 40).contains("☼") and not screen.contains("page's sun")
+    expect not player.map().text().contains("☼") and not screen.contains("page's sun")
   }
 }
 
@@ -169,7 +168,7 @@ test "the words never cover the map's sun, whatever the terminal's shape" {
     for rows in 24..=28 {
       player.session.resize((columns, rows))
       expect glyphs_of(player.frame(), columns / 2, columns).count(glyph => glyph.char == '☼') == 1
-      expect player.screen().lines()[rows - 4].ends_with("page's sun {sun}°")
+      expect player.map().last_line().ends_with("page's sun {sun}°")
     }
   }
 }

@@ -3,7 +3,7 @@
 import ./dance { Dance, Run }
 import ./daylight { hour, sun_at }
 import ./flowers { Patch }
-import ./game { Game, half }
+import ./game { Game }
 import ./geometry { Point, nearest, origin, turn, turn_between }
 import ./levels { Level }
 import ./notebook { season_over, three_pages }
@@ -73,7 +73,7 @@ test "each run is chalked at its own angle and length, and timed" {
   expect chalked.all(dot => is_near_any(dot, lines, within_a_cell))
   expect lines.all(place => is_near_any(place, chalked + rings, 2 * within_a_cell))
 
-  stopwatch = player.screen().lines()[81].cut('s').0.words().filter_map(word => word.to_float())
+  stopwatch = player.stopwatch()
   expect stopwatch.size == dance.runs.size
   for index, run in dance.runs {
     expect (nearest(1000.0 * stopwatch[index]) - run.duration).abs() <= 50
@@ -141,10 +141,11 @@ test "chalk that was drawn as the clouds came over keeps its time, and doesn't g
   last = dance.runs[dance.runs.size - 1]
   expect dance.runs[0].start < hour < last.start
 
-  comb = half(player.press("1zzzz"), 0)
+  _ = player.press("1zzzz")
+  comb = player.comb()
   average = dance.runs.sum(run => run.start) / dance.runs.size
-  expect comb.contains("seen at") and not comb.contains("sun was")
-  expect comb.lines()[19].starts_with(clock_text(average))
+  expect comb.text().contains("seen at") and not comb.text().contains("sun was")
+  expect comb.last_line().starts_with(clock_text(average))
 }
 
 // Whether there are dots around each of these tips, and nowhere else.

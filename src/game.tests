@@ -1,4 +1,4 @@
-// Plays the game by its keys, for the tests of the screen. A Session runs the view with no
+// Plays the game by its keys, and finds the parts of its screen. A Session runs the view with no
 // terminal.
 import extra/term_ui as ui
 import extra/tui
@@ -7,6 +7,7 @@ import ./daylight { Millis, dusk, tick }
 import ./flowers { Patch }
 import ./geometry { Angle, Point, turn_between }
 import ./levels { Level }
+import ./pane { Pane }
 import ./season { Season }
 import ./view { show }
 
@@ -86,22 +87,99 @@ pub fn Game.move_to(edit self, words: Str) {
 
 pub fn Game.patches(self) -> List<Patch> { @app.season.colony.around.patches }
 
-// The drawing that begins at this column: 0 for the comb, or 40 for the map.
-pub fn half(screen: Str, column: Size) -> Text {
-  var text = ""
-  for line in screen.lines()[1..21] {
-    for char in line.pad_end(80).char_list()[column..column + 40] { text.push_char(char) }
-    text.add("\n")
-  }
-
-  text
+// The game as Esc would leave it. This one goes on as it was.
+pub fn Game.without_chalk(self) -> Game {
+  var other = copy self
+  other.app.step_back()
+  other
 }
 
-// The screen as Esc would leave it. The game itself goes on as it was.
-pub fn Game.frame_without_chalk(self) -> tui.Frame {
-  var other = Game { app: @app, session: ui.Session.new((80, 24)) }
-  other.app.step_back()
+// No other test knows the layout. A season's screen has the header at its top and the keys at its
+// foot. By day the advice is above the keys, and each drawing has a line of readings below it.
+const header_rows = 1
+const key_rows = 1
+const advice_rows = 1
+const reading_rows = 1
+const rows_below_by_day = reading_rows + advice_rows + key_rows
+
+// From dusk on, the report is on the left. A page takes its place, inside a margin and above its
+// readings and its answer.
+const report_columns = 43
+const page_margin = 1
+const answer_rows = 3
+
+const menu_columns = 40
+
+// Draws a copy, so that looking changes nothing.
+fn Game.look(self) -> tui.Frame {
+  var other = copy self
   other.frame()
 }
 
-pub fn Game.map_without_chalk(self) -> Text { half(@frame_without_chalk().text(), 40) }
+// The whole comb, a close-up or a page.
+pub fn Game.comb(self) -> Pane {
+  frame = @look()
+  if @app.season.phase is :daytime {
+    return Pane(frame, right: map_columns(frame), top: header_rows, bottom: rows_below_by_day)
+  }
+
+  Pane(
+    frame,
+    left: page_margin,
+    right: frame.columns - report_columns + page_margin,
+    top: header_rows,
+    bottom: reading_rows + answer_rows + key_rows,
+  )
+}
+
+pub fn Game.map(self) -> Pane {
+  frame = @look()
+  if @app.season.phase is :daytime {
+    Pane(
+      frame,
+      left: frame.columns - map_columns(frame),
+      top: header_rows,
+      bottom: rows_below_by_day,
+    )
+  } else {
+    Pane(frame, left: report_columns, top: header_rows, bottom: key_rows)
+  }
+}
+
+// By day, the map has half of the screen, and any odd column.
+fn map_columns(frame: tui.Frame) -> Size { frame.columns.ceil_div(2) }
+
+pub fn Game.report(self) -> Pane {
+  frame = @look()
+  Pane(frame, right: frame.columns - report_columns, top: header_rows, bottom: key_rows)
+}
+
+pub fn Game.menu(self) -> Pane {
+  frame = @look()
+  Pane(frame, left: frame.columns - menu_columns, bottom: key_rows)
+}
+
+pub fn Game.key_line(self) -> Text { Pane(@look()).last_line().trim() }
+pub fn Game.advice(self) -> Text { Pane(@look(), bottom: key_rows).last_line().trim() }
+
+// The seconds that are listed below the dial, by day.
+pub fn Game.stopwatch(self) -> List<F64> {
+  frame = @look()
+  readings = Pane(frame, right: map_columns(frame), bottom: advice_rows + key_rows).last_line()
+  readings.words().filter_map(word => word.to_float())
+}
+
+test "the comb and the map are found whole, on a terminal of any shape" {
+  var player = Game()
+  player.session.resize((each(80, 81, 200), each(24, 25)))
+  _ = player.press("zz2zn")
+  expect player.comb().line(0).starts_with(" 2 ") and player.comb().line(0).ends_with("1 of 1")
+  expect player.comb().last_line().contains("°")
+  expect player.map().line(0).ends_with("left ") and player.map().last_line().ends_with("°")
+  expect player.comb().columns + player.map().columns == player.frame().columns
+
+  _ = player.press("ey\reyn")
+  expect player.comb().line(0).starts_with(" 2 ") and player.comb().line(0).ends_with("1 of 1")
+  expect player.comb().last_line().contains("°")
+    and player.map().last_line().starts_with(" ✿ found")
+}

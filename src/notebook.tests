@@ -79,8 +79,9 @@ pub fn has_all(screen: Str, texts: [Str]) -> Bool { texts.all(text => screen.con
 test "with no pages, the notebook says so until the next key, and changes nothing else" {
   var player = Game(:meadow, 7)
   before = player.press("pz1z")
+  advice = player.advice()
   after = player.press("n")
-  expect after.lines()[22].contains("no pages") and after.lines()[..22] == before.lines()[..22]
+  expect player.advice().contains("no pages") and after == before.replace(advice, player.advice())
   expect player.app.tracing?.bee == 0 and player.press("n") == after
   expect player.press("[") == before
   expect player.press("nd").contains("aim 15°") and not player.screen().contains("no pages")
@@ -153,7 +154,8 @@ test "answering no to a question leaves the notebook as it was" {
 test "the line of keys offers the notebook, and fits" {
   var player = Game(:meadow, 7)
   for (keys, offer) in [("", "n notebook"), ("zz2z", "n notebook"), ("n", "[] turn  k pin")] {
-    expect has_all(player.press(keys).lines()[23], [offer, "q leave"])
+    _ = player.press(keys)
+    expect has_all(player.key_line(), [offer, "q leave"])
   }
 }
 

@@ -2,7 +2,7 @@
 import ./dance { Run }
 import ./daylight { clock_text, sun_at }
 import ./flowers { Day }
-import ./game { Game, down, half }
+import ./game { Game, down }
 import ./geometry { Angle, turn }
 import ./levels { Level }
 import ./season { Season }
@@ -99,7 +99,7 @@ fn places(runs: [Run], sun: Angle? = none) -> List<(Angle, Size)> {
   runs.map(run => (turn(sun else sun_at(run.start), run.angle), run.duration))
 }
 
-fn expect_open_page(edit player: Game, model: Model, open: Size) {
+fn expect_open_page(player: Game, model: Model, open: Size) {
   names = model.names()
   runs = model.runs_of(names[open])
   time = runs.sum(run => run.start) / runs.size
@@ -112,7 +112,7 @@ fn expect_open_page(edit player: Game, model: Model, open: Size) {
     == others.map(index => places(model.runs_of(names[index])))
 
   // The sun is given only if it showed as every run began.
-  comb = half(player.screen(), 0)
+  comb = player.comb().text()
   if runs.all(run => model.season.level().shows_sun(run.start)) {
     expect comb.contains("sun was")
   } else {
@@ -122,7 +122,7 @@ fn expect_open_page(edit player: Game, model: Model, open: Size) {
 
 // The map has the sun of the page that's open or in close-up, or else the present one, if it
 // showed.
-fn expect_map_sun(edit player: Game, model: Model) {
+fn expect_map_sun(player: Game, model: Model) {
   name = player.app.open_page.map(open => model.names()[open]) else model.following
   runs = name.map(dance => model.runs_of(dance)) else []
   time = if runs.is_empty() {
@@ -133,7 +133,7 @@ fn expect_map_sun(edit player: Game, model: Model) {
 
   showed = model.season.level() != :moor or [6, 9, 12, 15].has(daylight.hour_of(time))
 
-  map = half(player.screen(), 40)
+  map = player.map().text()
   expect map.count("☼") == if showed { 1 } else { 0 }
   if showed and not runs.is_empty() {
     expect map.contains("page's sun {sun_at(time)}°")
@@ -152,8 +152,8 @@ test "the notebook has what I watched, and pinned runs point where they did" (
     take_step(edit player, edit model, step)
     expect player.app.notebook.pages.map(page => (page.day(), page.chalk().bee, page.chalk().runs))
       == model.names().map(name => (name.day, name.bee, model.runs_of(name)))
-    if player.app.open_page is some(open) { expect_open_page(edit player, model, open) }
-    if model.season.phase is :daytime { expect_map_sun(edit player, model) }
+    if player.app.open_page is some(open) { expect_open_page(player, model, open) }
+    if model.season.phase is :daytime { expect_map_sun(player, model) }
 
     if model.season.phase is :over { return }
     if model.season.phase is :evening {

@@ -7,15 +7,6 @@ import ./season { season_among }
 const clover = Patch { flower: :clover, place: Point { east: 1100, north: 0 }, first_day: 1 }
 const borage = Patch { flower: :borage, place: Point { east: 0, north: -1500 }, first_day: 0 }
 
-// The lines on the left of the screen, with single spaces between their words.
-fn words_of(screen: Str) -> List<Text> {
-  screen.lines()[1..23].filter_map(line => {
-    var left = ""
-    for char in line.char_list().first_items(43) { left.push_char(char) }
-    if left.is_blank() { none } else { left.words().list().join(" ") }
-  })
-}
-
 // Two markers are by the clover, one falls short of the borage, and one is far from both.
 fn first_dusk() -> Game {
   var player = Game.playing(season_among(:orchard, [clover, borage]))
@@ -26,7 +17,7 @@ fn first_dusk() -> Game {
 test "dusk reports each marker, the harvest and what each move would give" {
   var player = first_dusk()
   expect player.screen().contains("honey 12 of 100 jars")
-  expect words_of(player.screen()) == [
+  expect player.report().prose() == [
     "Dusk on day 1",
     "✿ clover, just opening, 100 m off +10",
     "✿ clover, found already 0",
@@ -66,8 +57,8 @@ test "the verdict adds up the season, and exactly the goal is a good one" {
     each((1100, 28, 50, "A good season!"), (1200, 27, 49, "A lean season"))
   lime = Patch { flower: :lime, place: Point { east, north: 0 }, first_day: 2 }
   var player = Game.playing(season_among(:meadow, [clover, borage, lime]))
-  screen = player.press("dddddd{up}{up} ddddddw ey{down}\rey")
-  expect words_of(screen) == [
+  _ = player.press("dddddd{up}{up} ddddddw ey{down}\rey")
+  expect player.report().prose() == [
     "Dusk on day 2",
     "You placed no markers.",
     "⌂ the hives gathered +{harvest}",
@@ -82,11 +73,11 @@ test "the verdict adds up the season, and exactly the goal is a good one" {
 
 test "hives that have outrun the bloom are told that the new flowers are behind them" {
   var player = Game(:moor, 39)
-  screen = player.press("dwww ey{down}\rey")
+  _ = player.press("dwww ey{down}\rey")
   hives = player.app.season.hives()
   opening = player.patches().filter(patch => patch.first_day == 3)
   expect opening.size == 3 and opening.all(patch => patch.place.north < hives.north)
-  expect words_of(screen).join(" ").cut_text("Where should").0.contains("south")
+  expect player.report().prose().join(" ").cut_text("Where should").0.contains("south")
 }
 
 test "dusk doesn't offer the place where the hives stand, except to stay" {
@@ -101,7 +92,8 @@ test "dusk doesn't offer the place where the hives stand, except to stay" {
 test "the moves tell a close miss from grass" {
   var player = Game(:meadow, 176)
   player.mark_all([(111, 1700), (0, 200)])
-  lines = words_of(player.press("ey"))
+  _ = player.press("ey")
+  lines = player.report().prose()
   expect lines[1..3] == ["× nothing, but flowers are close 0", "× nothing but grass 0"]
   expect lines.last_items(2) == ["close miss, 1.70 km east 0 jars", "grass, 0.20 km north 0 jars"]
 }
@@ -116,8 +108,7 @@ test "each move is named for what the report says of its marker, and fits on its
   var played = Season.new(level, seed)
   for (bearing, distance) in aims { _ = played.mark(origin.toward(bearing, distance)) }
   played.end_day()
-  var player = Game.playing(played)
-  lines = words_of(player.screen())
+  lines = Game.playing(played).report().prose()
   for index, move in lines.last_items(3) {
     result = lines[1 + index]
     name = if result.starts_with("✿") {

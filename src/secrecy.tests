@@ -1,24 +1,20 @@
 // The proofs are about the map's drawing. This is about the screen that it's put on.
 import ./flowers { Patch }
-import ./game { Game, down, half }
+import ./game { Game, down }
 import ./levels { Level }
 import ./palette
-import ./ruler { Glyph, glyphs_of }
+import ./pane { Glyph }
 import ./season { season_among }
 
-// The honey and the word "close" are meant to hint at patches that haven't been found.
-fn without_hints(dusk: Str) -> Text {
-  var text = ""
-  for line in dusk.lines()[1..] {
+// Dusk's screen, but for the honey and the word "close", which are meant to hint at patches that
+// haven't been found.
+fn without_hints(player: Game) -> Text {
+  report = player.report().lines().map(line => {
     is_hint = line.contains("the hives gathered") or line.contains("× nothing")
-    for char in as_grass(line).pad_end(80).char_list()[if is_hint { 43 } else { 0 }..] {
-      text.push_char(char)
-    }
+    if is_hint { "" } else { as_grass(line) }
+  })
 
-    text.add("\n")
-  }
-
-  text
+  (report + player.map().lines() + [player.key_line()]).join("\n")
 }
 
 // The line as it would be if its move, a close miss, were grass. The jars stay in their column.
@@ -33,15 +29,17 @@ fn as_grass(line: Str) -> Text {
 fn sights(edit player: Game, targets: [Patch], choice: Size) -> List<Text> {
   var seen = List<Text>()
   for day in 1..=player.app.season.level().days {
-    seen.push(half(player.press("z\t "), 40))
+    _ = player.press("z\t ")
+    seen.push(player.map().text())
     target = targets.first_where(patch => patch.first_day == day) else panic("none opens")
     player.mark(target.place)
     _ = player.press("zzzz")
-    seen.push(player.map_without_chalk())
-    dusk = player.press("ey")
+    seen.push(player.without_chalk().map().text())
+    _ = player.press("ey")
     if player.app.season.phase is :evening {
-      seen.push(without_hints(dusk))
-      seen.push(without_hints(player.press(down.repeat(choice))))
+      seen.push(without_hints(player))
+      _ = player.press(down.repeat(choice))
+      seen.push(without_hints(player))
       _ = player.press("\r")
     }
   }
@@ -78,9 +76,9 @@ test "chalk changes nothing on the map but the sun" (level: Level, seed: u64) {
   var player = Game(level, seed)
   for keys in ["z\t", " z", "\tzw ", "nk", "[z", "\tzzzz"] {
     _ = player.press(keys)
-    with_chalk = glyphs_of(player.frame(), 40, 80)
-    without = glyphs_of(player.frame_without_chalk(), 40, 80)
-    for index, glyph in with_chalk[..20 * 40] {
+    with_chalk = player.map().glyphs
+    without = player.without_chalk().map().glyphs
+    for index, glyph in with_chalk {
       expect glyph == without[index]
         or [glyph.color, without[index].color].has(palette.gold)
         or is_cleared_by_sun(with_chalk, without, index)

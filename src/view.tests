@@ -1,5 +1,5 @@
 import extra/tui
-import ./game { Game, down, half, left, right, up }
+import ./game { Game, down, left, right, up }
 import ./geometry { Point, nearest, origin, turn, turn_between }
 import ./sketch { Spot }
 import ./levels { Level }
@@ -15,7 +15,8 @@ test "the clock and the sun move, unless the game is paused" {
 
 test "each dancer is numbered" {
   var game = Game()
-  comb = half(game.press("z"), 0)
+  _ = game.press("z")
+  comb = game.comb().text()
   for bee in 0..6 {
     expect comb.contains(" {bee + 1} ") == (game.app.season.colony.dance_of(bee) is not none)
   }
@@ -57,29 +58,28 @@ test "following a dancer times the runs that are seen, and keeps them after she 
 
 const no_hurry = "Her chalk keeps in the notebook until dusk. Tab finds a dancer."
 
-fn advice_on(screen: Str) -> Text { screen.lines()[22].trim() }
-
 test "the advice says when nobody is dancing, when the game is paused, and how to follow" {
   var game = Game(:meadow, 7)
   expect game.screen().contains("06:00")
-  expect advice_on(game.screen())
+  expect game.advice()
     == "Nobody is dancing. The foragers are out, or no flowers are open in range."
-  expect advice_on(game.press("p")) == "Paused. You can still aim and mark. Press p to go on."
-  expect advice_on(game.press("zp"))
-    == "Press a dancer's number to follow her. Its color shows her pollen."
+  _ = game.press("p")
+  expect game.advice() == "Paused. You can still aim and mark. Press p to go on."
+  _ = game.press("zp")
+  expect game.advice() == "Press a dancer's number to follow her. Its color shows her pollen."
 }
 
 test "the advice says when I caught no run of a dance" {
   var game = Game(:meadow, 7)
   screen = game.press("pz1zp")
   expect screen.contains("she has gone") and screen.contains("no runs timed")
-  expect advice_on(screen) == "You caught only the end of her dance. Tab finds another dancer."
+  expect game.advice() == "You caught only the end of her dance. Tab finds another dancer."
 }
 
 test "on a page, the advice says what pinning does" {
   var game = Game(:meadow, 7)
-  expect advice_on(game.press("pzz2znp"))
-    == "Pin a page to see its runs on the others, turned to allow for the sun."
+  _ = game.press("pzz2znp")
+  expect game.advice() == "Pin a page to see its runs on the others, turned to allow for the sun."
 }
 
 test "in close-up, each level has its own advice" {
@@ -91,13 +91,14 @@ test "in close-up, each level has its own advice" {
   )
 
   var game = Game(level, 7)
-  expect advice_on(game.press("pz\tp")) == words
+  _ = game.press("pz\tp")
+  expect game.advice() == words
 }
 
 test "once a dancer has gone, the advice doesn't hurry me" {
   var game = Game()
   screen = game.press("pz2zp")
-  expect screen.contains("she has gone") and advice_on(screen) == no_hurry
+  expect screen.contains("she has gone") and game.advice() == no_hurry
 }
 
 type Hours = Int where 1 <= it <= 9
@@ -111,7 +112,7 @@ test "the advice says that her chalk keeps just when she has left some, and it d
   screen = game.press("{"z".repeat(start)}\tzz")
   chalk = game.app.chalk() else return
   has_left_chalk = screen.contains("she has gone") and not chalk.runs.is_empty()
-  expect (advice_on(screen) == no_hurry) == has_left_chalk
+  expect (game.advice() == no_hurry) == has_left_chalk
   if not has_left_chalk { return }
 
   _ = game.press("\x1b")
@@ -132,7 +133,8 @@ test "Tab goes to the next dancer, and her own number doesn't wipe the chalk" {
 test "a marker goes where the aim is, and can be taken back" {
   var game = Game()
   expect game.press("ddddddd{left.repeat(5)}w{up}").contains("aim 90°, 1.30 km")
-  map = half(game.press(" "), 40)
+  _ = game.press(" ")
+  map = game.map().text()
   expect game.app.season.markers.all.map(marker => marker.place) == [Point { east: 1300, north: 0 }]
   expect map.lines().any(line => line.cut_text("⌂").1?.contains("△") == true)
   expect map.contains("2 left")
@@ -156,7 +158,8 @@ test "the map gives nothing away while the bees dance" (level: Level, seed: u64)
     _ = other.press(keys)
 
     // A marker's shape says only whether I had seen a run of the dance in close-up.
-    expect game.map_without_chalk().replace("△", "▲") == other.map_without_chalk().replace("△", "▲")
+    maps = [game, other].map(player => player.without_chalk().map().text().replace("△", "▲"))
+    expect maps[0] == maps[1]
   }
 }
 
@@ -198,9 +201,9 @@ test "a season can be won from the keyboard" {
 test "the needle for one place turns as the sun moves" {
   var game = Game()
   expect game.press("zdddddddw\t").contains("aim 105°, 1.25 km, 0 on the dial")
-  expect needle_column(game.screen()) == 20
+  expect needle_column(game) == 20
   expect game.press("zzzzzz\t").contains("aim 105°, 1.25 km, -90 on the dial")
-  expect needle_column(game.screen()) == 10
+  expect needle_column(game) == 10
 }
 
 test "the needle for the right place stays on the chalk, however old that is" {
@@ -217,10 +220,10 @@ test "the needle for the right place stays on the chalk, however old that is" {
 }
 
 // Looks for a + that isn't the sign of one of the dial's numbers.
-fn needle_column(screen: Str) -> Int? {
-  for line in half(screen, 0).lines() {
+fn needle_column(game: Game) -> Int? {
+  for line in game.comb().lines() {
     chars = line.char_list()
-    for column in 0..39 {
+    for column in 0..chars.size - 1 {
       if chars[column] == '+' and not chars[column + 1].is_digit() { return column }
     }
   }
@@ -230,16 +233,16 @@ fn needle_column(screen: Str) -> Int? {
 
 test "later levels give less help" {
   var orchard = Game(:orchard), valley = Game(:valley)
-  expect orchard.press("z\t").contains("on the dial") and needle_column(orchard.screen()) is none
+  expect orchard.press("z\t").contains("on the dial") and needle_column(orchard) is none
   expect not valley.press("z\t").contains("on the dial")
 }
 
 test "clouds hide the sun from the header, the map and the chalk" {
   var game = Game(:moor)
-  expect half(game.screen(), 40).contains("☼")
+  expect game.map().text().contains("☼")
   _ = game.press("z\t")
   screen = game.watch(6s)
-  expect screen.contains("sun hidden") and not half(screen, 40).contains("☼")
+  expect screen.contains("sun hidden") and not game.map().text().contains("☼")
   expect screen.contains("seen at") and not screen.contains("sun was")
   expect game.press("zz").contains("☼ sun 138°")
 }
@@ -277,7 +280,8 @@ test "the bounds that the player is told are the level's own" {
   expect game.screen().contains(bounds)
   expect game.screen().contains("▲ {if level == :meadow { 3 } else { 4 }} left")
 
-  menu_words = half(game.press("qy"), 40).words().list().join(" ")
+  _ = game.press("qy")
+  menu_words = game.menu().prose().join(" ")
   expect menu_words.contains("{level.days} days to gather {level.goal} jars. Runs {bounds}.")
   expect menu_words.contains("within {level.reach} m")
 }

@@ -1,73 +1,64 @@
 // Reads back the sun that the map shows beside the chalk.
 import ./game { Game, right }
 import ./geometry { origin, turn_between }
-import ./notebook { aim_at_lime, follow_new_dance, has_all, markers_drawn, three_pages, time_at }
+import ./notebook { aim_at_lime, follow_new_dance, has_all, three_pages, time_at }
 import ./palette
-import ./ruler { Reading, glyphs_of }
+import ./ruler { Ruler }
 
 const escape = "\x1b"
 
 // On a terminal this large, a cell at the map's rim takes up about a degree.
 const large = (320, 84)
 
-// The map on the large terminal. Its scale is rough, and puts the rim at 2.4 km.
-fn read_map(edit player: Game) -> Reading {
-  player.session.resize(large)
-  glyphs = glyphs_of(player.frame(), 160, 320)
-  player.session.resize((80, 24))
-  center = glyphs.first_where(glyph => glyph.char == '⌂')?.spot else panic("there are no hives")
-  Reading { glyphs, hives: origin, center, scale: 15.0 }
-}
-
 // Whether the map has one ☼ and one beam, at this bearing, or else has neither.
-fn has_sun(edit player: Game, bearing: Angle?) -> Bool {
-  map = read_map(edit player)
+fn has_sun(player: Game, bearing: Angle?) -> Bool {
+  map = Ruler.on_map(player.resized(large))
   (suns, beam) = (map.places(glyph => glyph.char == '☼'), map.dots(palette.gold))
   wanted = bearing else return suns.is_empty() and beam.is_empty()
   suns.size == 1
     and turn_between(wanted, origin.bearing_to(suns[0])).abs() <= 1
     and map.lie_toward(beam, wanted)
-    and player.map().text().count("☼") == 1
+    and player.map().count('☼') == 1
 }
 
-fn has_pages_sun(edit player: Game, bearing: Angle) -> Bool {
-  has_sun(edit player, bearing) and player.map().last_line().ends_with("page's sun {bearing}°")
+fn has_pages_sun(player: Game, bearing: Angle) -> Bool {
+  has_sun(player, bearing) and player.map().last_line().ends_with("page's sun {bearing}°")
 }
 
-fn has_unnamed_sun(edit player: Game, bearing: Angle?) -> Bool {
-  has_sun(edit player, bearing) and not player.screen().contains("page's sun")
+fn has_unnamed_sun(player: Game, bearing: Angle?) -> Bool {
+  has_sun(player, bearing) and not player.screen().contains("page's sun")
 }
 
 test "in a close-up with no chalk, the map has the present sun" {
   var player = Game(:meadow, 7)
   expect has_all(player.press("pz1z"), ["08:00", "no runs timed"])
-  expect has_unnamed_sun(edit player, 120)
+  expect has_unnamed_sun(player, 120)
 }
 
 test "the map's sun follows the pages as I turn them, and the top line doesn't" {
   var player = three_pages()
   expect has_all(player.screen(), ["11:00   ☼ sun 165°", "page 3 of 3"])
-  expect has_pages_sun(edit player, 155)
-  expect player.press("[[").contains("11:00   ☼ sun 165°") and has_pages_sun(edit player, 122)
+  expect has_pages_sun(player, 155)
+  expect player.press("[[").contains("11:00   ☼ sun 165°") and has_pages_sun(player, 122)
 }
 
 test "neither a pin nor the clock moves the page's sun" {
   var player = three_pages()
-  expect player.press("[[k]]z").contains("☼ sun 180°") and has_pages_sun(edit player, 155)
+  expect player.press("[[k]]z").contains("☼ sun 180°") and has_pages_sun(player, 155)
   _ = player.press("n")
-  expect has_unnamed_sun(edit player, 180)
+  expect has_unnamed_sun(player, 180)
 }
 
 test "beside the page's sun, markers go where I aim them and earn the same" {
   var player = three_pages()
   expect player.press("[[k]]znn[[{aim_at_lime} ").contains("aim 198°, 1.40 km, +76 on the dial")
-  expect has_pages_sun(edit player, 198 - 76)
+  expect has_pages_sun(player, 198 - 76)
   lime = ('▲', palette.color_of(:lime))
-  expect markers_drawn(edit player) == [lime]
+  expect player.map_without_caption().symbols(['▲', '△']) == [lime]
 
   screen = player.press("n{"a".repeat(10)}{right}w ")
   expect has_all(screen, ["aim 51°, 1.65 km", "▲ 1 left"])
-  expect markers_drawn(edit player) == [('△', palette.cream), lime]
+  expect player.map_without_caption().symbols(['▲', '△']) == [('△', palette.cream), lime]
   expect player.app.season.markers.all.map(marker => marker.place)
     == [origin.toward(198, 1400), origin.toward(51, 1650)]
 
@@ -80,37 +71,37 @@ test "the page's sun moves as a close-up gains runs" {
   var player = Game(:valley, 7)
   _ = player.press("pzzz5p")
   expect player.watch(1600ms).contains("09:04") and player.app.chalk()?.runs.size == 1
-  expect has_pages_sun(edit player, 134)
+  expect has_pages_sun(player, 134)
 
   player.wait_until(time_at(10))
   expect has_all(player.screen(), ["10:00", "sun was", "134-148°"])
-  expect player.app.chalk()?.runs.size == 9 and has_pages_sun(edit player, 141)
+  expect player.app.chalk()?.runs.size == 9 and has_pages_sun(player, 141)
   _ = player.press(escape)
-  expect has_unnamed_sun(edit player, 150)
+  expect has_unnamed_sun(player, 150)
 }
 
 test "a page that was seen in sunshine keeps its sun under cloud" {
   var player = Game(:moor, 7)
   expect has_all(player.press("pzzz1zn"), ["10:00   sun hidden", "sun was", "135-142°"])
-  expect has_pages_sun(edit player, 139)
+  expect has_pages_sun(player, 139)
   _ = player.press("n")
-  expect has_unnamed_sun(edit player, none)
+  expect has_unnamed_sun(player, none)
 }
 
 test "chalk that was seen under cloud has no sun beside it, even once the sky has cleared" {
   var player = Game(:moor, each(1, 2, 7))
   follow_new_dance(edit player, time_at(7))
   player.wait_until(time_at(8, 30))
-  expect player.screen().contains("seen at") and has_unnamed_sun(edit player, none)
+  expect player.screen().contains("seen at") and has_unnamed_sun(player, none)
 
   player.wait_until(time_at(9, 30))
   for keys in ["", "n"] {
     expect has_all(player.press(keys), ["☼ sun 142°", "seen at"])
-    expect has_unnamed_sun(edit player, none)
+    expect has_unnamed_sun(player, none)
   }
 
   _ = player.press("n")
-  expect has_unnamed_sun(edit player, 142)
+  expect has_unnamed_sun(player, 142)
 }
 
 // Looks through the moor's seeds for a dance of nine runs that's in its first at this time.
@@ -142,9 +133,9 @@ test "as the clouds come or go during a dance, its sun is on the map just when t
     time = runs[..count].sum(run => run.start) / count
     if runs[count - 1].start >= edge { sides.add(time < edge) }
     if time_at(9) <= time < time_at(10) {
-      expect has_pages_sun(edit player, sun_at(time))
+      expect has_pages_sun(player, sun_at(time))
     } else {
-      expect has_unnamed_sun(edit player, none)
+      expect has_unnamed_sun(player, none)
     }
   }
 
@@ -167,7 +158,7 @@ test "the words never cover the map's sun, whatever the terminal's shape" {
   for columns in 80..=92 {
     for rows in 24..=28 {
       player.session.resize((columns, rows))
-      expect glyphs_of(player.frame(), columns / 2, columns).count(glyph => glyph.char == '☼') == 1
+      expect player.map().count('☼') == 1
       expect player.map().last_line().ends_with("page's sun {sun}°")
     }
   }
@@ -192,7 +183,7 @@ test "perfect runs, turned from the map's sun, point to their patch, however old
   perfect = runs.sum(run => bearing - sun_at(run.start)) / runs.size
   for keys in ["", "n"] {
     _ = player.press(keys)
-    suns = read_map(edit player).places(glyph => glyph.char == '☼')
+    suns = Ruler.on_map(player.resized(large)).places(glyph => glyph.char == '☼')
     expect suns.size == 1 or (suns.is_empty() and level == :moor)
     for sun in suns {
       // A degree is lost to rounding the runs, and another to the cell.

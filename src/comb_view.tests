@@ -1,5 +1,6 @@
 // Reads the comb back from the screen. The claims stop at a dance's runs, and these are what the
 // player has to go by. On the dial, "north" is up and a meter is a millisecond.
+import extra/tui { Color }
 import ./dance { Dance, Run }
 import ./daylight { hour, sun_at }
 import ./flowers { Patch }
@@ -7,7 +8,7 @@ import ./game { Game }
 import ./geometry { Point, nearest, origin, turn, turn_between }
 import ./levels { Level }
 import ./notebook { season_over, three_pages }
-import ./ruler { Reading, glyphs_of }
+import ./ruler { Ruler }
 import ./season { season_among }
 
 // On a terminal this large, a cell of the dial is about 30 ms wide and 60 ms high.
@@ -32,10 +33,9 @@ fn game_on(level: Level, size: (Int, Int) = large) -> Game {
   Game.playing(season_among(level, [borage]), size)
 }
 
-fn read_dial(edit player: Game) -> Reading {
-  var center = Sketch.new(160, 80, :usual).center()
-  center.y += 4.0  // The header is above it.
-  Reading.by_rings(glyphs_of(player.frame(), 0, 160), dial.color, center, origin)
+fn read_dial(player: Game) -> Ruler {
+  comb = player.comb()
+  Ruler.by_rings(comb, origin, comb.blank_sketch().center(), glyph => glyph.color == dial.color)
 }
 
 fn is_near_any(place: Point, others: [Point], distance: Int) -> Bool {
@@ -45,7 +45,7 @@ fn is_near_any(place: Point, others: [Point], distance: Int) -> Bool {
 test "the dial has the sun at the top, and its numbers go clockwise" {
   var player = game_on(:valley)
   _ = player.press("z\t")
-  comb = read_dial(edit player)
+  comb = read_dial(player)
   expect comb.lie_toward(comb.places(glyph => glyph.char == '☼'), 0)
   for degrees in [30, 60, 90, 120, 150] {
     expect comb.lie_toward(comb.labels("+{degrees}"), degrees)
@@ -58,7 +58,7 @@ test "each run is chalked at its own angle and length, and timed" {
   dance = next_dance(edit player, each(0, 5, 10) * hour)
   _ = player.press("1")
   player.wait_until(dance.end)
-  comb = read_dial(edit player)
+  comb = read_dial(player)
 
   // A small ring marks the end of each run.
   tips = dance.runs.map(run => origin.toward(run.angle, run.duration))
@@ -88,13 +88,17 @@ fn middle_of(places: [Point]) -> Point {
 }
 
 // Finds the first forager as each of her runs begins and ends, and checks the way that she went.
-fn expect_her_runs(edit player: Game, dance: Dance, find_her: fn(Reading) -> Point) {
+fn expect_her_runs(edit player: Game, dance: Dance, find_her: fn(Ruler) -> Point) {
   for run in dance.runs {
     // She's in the middle of a waggle every 100 ms.
     ends = [run.start.round_up(100), (run.end() - 100).round_up(100)].map(time => {
       player.wait_until(time)
-      glyphs = glyphs_of(player.frame(), 0, 160)
-      find_her(Reading { glyphs, hives: origin, center: Spot { x: 0.0, y: 0.0 }, scale: 10.0 })
+      find_her(Ruler {
+        pane: player.comb(),
+        hives: origin,
+        center: Spot { x: 0.0, y: 0.0 },
+        scale: 10.0,
+      })
     })
 
     expect ends[0].distance_to(ends[1]) > 200
@@ -112,13 +116,40 @@ test "a dancer who is followed walks each run while it lasts" {
 test "a dancer in the crowd walks her runs too, beside a number in her pollen's color" {
   var player = game_on(:valley)
   dance = next_dance(edit player, 0)
-  tags = glyphs_of(player.frame(), 0, 160).filter(glyph => glyph.char == '1')
+  tags = player.comb().glyphs.filter(glyph => glyph.char == '1')
   expect tags[0].color == palette.color_of(:borage)
 
   // She dances in the top left.
   expect_her_runs(edit player, dance, comb => {
     middle_of(comb.dots(palette.cream).filter(dot => dot.east < 1100 and dot.north > -1400))
   })
+}
+
+// Works out a place as a player would, from the chalk and the words beside it.
+fn read_from_screen(player: Game, pollen: Color) -> Point {
+  suns = player.comb().last_line().cut_text("°").0.split('-').filter_map(word => word.to_int())
+  seconds = player.stopwatch()
+  angle = origin.bearing_to(middle_of(read_dial(player).dots(pollen)))
+  origin.toward(turn(suns.sum() / 2, angle), nearest(1000.0 * seconds.sum() / F64(seconds.size)))
+}
+
+test "a patch can be found from nothing but the screen, at any hour" {
+  var player = Game(:valley, each(1, 2, 3))
+  _ = player.press("z".repeat(each(0, 5, 10)))
+  colony = player.app.season.colony
+  bee = [0, 1, 2, 3, 4, 5].first_where(bee => colony.dance_of(bee) is none) else 0
+  while player.app.season.colony.dance_of(bee)?.runs.first()?.start
+      != player.app.season.colony.now {
+    player.app.tick()
+  }
+
+  _ = player.press("{bee + 1}")
+  dance = player.app.tracing?.dance else panic("she has just begun")
+  while player.app.season.colony.now < dance.end { player.app.tick() }
+
+  player.mark(read_from_screen(player, palette.color_of(dance.visit.patch.flower)))
+  _ = player.press("ey")
+  expect player.app.season.markers.has_found(dance.visit.patch)
 }
 
 test "a run is traced if it ends while she's being followed, and not before it ends" {
@@ -162,10 +193,10 @@ test "pinned pages are drawn fainter, turned, and with tips in their own pollen'
   var player = three_pages(large)
   pages = copy player.app.notebook.pages
   (lime, blue) = (palette.color_of(:lime), palette.color_of(:borage))
-  expect read_dial(edit player).dots(pinned_chalk.color).is_empty()
+  expect read_dial(player).dots(pinned_chalk.color).is_empty()
 
   _ = player.press("k[k[k")
-  comb = read_dial(edit player)
+  comb = read_dial(player)
   own = tips_at([75, 80, 80], pages[0].chalk().runs)
   third = tips_at([79, 70, 78, 71, 71, 77, 82], pages[2].chalk().runs)
   runs = pages[1].chalk().runs
@@ -175,7 +206,7 @@ test "pinned pages are drawn fainter, turned, and with tips in their own pollen'
     comb.places(glyph => glyph.is_dots() and glyph.color == lime and not glyph.is_dim),
   )
   expect are_ringed(own + third, comb.dots(lime)) and are_ringed(second, comb.dots(blue))
-  expect comb.glyphs.all(
+  expect comb.pane.glyphs.all(
     glyph => glyph.is_dim or (glyph.color != blue and glyph.color != pinned_chalk.color)
   )
   expect second.all(
@@ -184,18 +215,12 @@ test "pinned pages are drawn fainter, turned, and with tips in their own pollen'
 
   // They aren't drawn in close-up.
   _ = player.press("\t")
-  expect read_dial(edit player).dots(pinned_chalk.color).is_empty()
+  expect read_dial(player).dots(pinned_chalk.color).is_empty()
 }
 
 test "looking back, the dial shows the perfect run" {
   var player = season_over((80, 24))
   _ = player.press("n]]")
-
-  // The dial is inside a column of padding, and above four lines.
-  var center = Sketch.new(41, 18, :usual).center()
-  center = Spot { x: center.x + 2.0, y: center.y + 4.0 }
-  comb = Reading.by_rings(glyphs_of(player.frame(), 0, 43), dial.color, center, origin)
-  tips =
-    comb.places(glyph => glyph.char == '+' and glyph.color == palette.sky and glyph.spot.y < 76.0)
+  tips = read_dial(player).places(glyph => glyph.char == '+' and glyph.color == palette.sky)
   expect tips.size == 1 and tips[0].distance_to(origin.toward(44, 1425)) <= 160  // That's a cell.
 }

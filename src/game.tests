@@ -7,7 +7,7 @@ import ./daylight { Millis, dusk, tick }
 import ./flowers { Patch }
 import ./geometry { Angle, Point, turn_between }
 import ./levels { Level }
-import ./pane { Pane }
+import ./pane { Cell, Pane }
 import ./season { Season }
 import ./view { show }
 
@@ -28,23 +28,30 @@ pub fn Game.playing(take season: Season, size: (Int, Int) = (80, 24)) -> Game {
   Game { app: app_playing(season), session: ui.Session.new(size) }
 }
 
+// Handles whatever keys and time are waiting, and draws the screen.
 pub fn Game.frame(edit self) -> tui.Frame {
   edit app = @app
   @session.render((edit provider) => with ui.View = edit provider { show(edit app) })
 }
 
-pub fn Game.screen(edit self) -> Text { @frame().text() }
+// Draws a copy, so that looking changes nothing.
+fn Game.look(self) -> tui.Frame {
+  var other = copy self
+  other.frame()
+}
+
+pub fn Game.screen(self) -> Text { @look().text() }
 
 // Each of these returns the screen afterward.
 pub fn Game.press(edit self, keys: Str) -> Text {
   @session.send_keys(keys)
-  @screen()
+  @frame().text()
 }
 
 pub fn Game.watch(edit self, time: Duration) -> Text {
   for _ in 0..time.ms() / tick {
     @session.advance(Duration.from_ms(tick))
-    _ = @screen()
+    _ = @frame()
   }
 
   @screen()
@@ -94,6 +101,13 @@ pub fn Game.without_chalk(self) -> Game {
   other
 }
 
+// The same game on another terminal.
+pub fn Game.resized(self, size: (Int, Int)) -> Game {
+  var other = copy self
+  other.session.resize(size)
+  other
+}
+
 // No other test knows the layout. A season's screen has the header at its top and the keys at its
 // foot. By day the advice is above the keys, and each drawing has a line of readings below it.
 const header_rows = 1
@@ -109,12 +123,6 @@ const page_margin = 1
 const answer_rows = 3
 
 const menu_columns = 40
-
-// Draws a copy, so that looking changes nothing.
-fn Game.look(self) -> tui.Frame {
-  var other = copy self
-  other.frame()
-}
 
 // The whole comb, a close-up or a page.
 pub fn Game.comb(self) -> Pane {
@@ -144,6 +152,20 @@ pub fn Game.map(self) -> Pane {
   } else {
     Pane(frame, left: report_columns, top: header_rows, bottom: key_rows)
   }
+}
+
+// The caption has symbols of its own. By day it's the count of markers left, and from dusk on it's
+// the legend, which has the last row.
+pub fn Game.map_without_caption(self) -> Pane {
+  var map = @map()
+  if @app.season.phase is :daytime {
+    caption = "▲ {@app.season.markers_left()} left"
+    map.erase(map.find(caption).first() else panic("the count is whole"), caption.char_count())
+  } else {
+    map.erase(Cell { column: 0, row: map.rows - 1 }, map.columns)
+  }
+
+  map
 }
 
 // By day, the map has half of the screen, and any odd column.

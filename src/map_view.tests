@@ -4,29 +4,23 @@ import ./game { Game, down }
 import ./geometry { Angle, compass_name, origin, turn, turn_between }
 import ./levels { Level }
 import ./notebook { season_over }
-import ./ruler { Reading, glyphs_of }
+import ./pane { Cell }
+import ./ruler { Ruler }
 import ./season { season_among }
 
 // On a terminal this large, a cell is about 50 m wide and 100 m high.
 const large = (200, 56)
 const within_a_cell = 120
 
-fn read_map(edit player: Game) -> Reading {
-  first_column = if player.app.season.phase is :daytime { 100 } else { 43 }
-  glyphs = glyphs_of(player.frame(), first_column, 200)
-  center = glyphs.first_where(glyph => glyph.char == '⌂')?.spot else panic("there are no hives")
-  Reading.by_rings(glyphs, grid.color, center, player.app.season.hives())
-}
-
 // Whether the symbol is at each of these places, and nowhere else.
-fn Reading.shows(self, symbol: Char, places: [Point]) -> Bool {
-  drawn = @places(glyph => glyph.char == symbol and glyph.spot.y > 6.0)  // The top row has a count.
+fn Ruler.shows(self, symbol: Char, places: [Point]) -> Bool {
+  drawn = @places(glyph => glyph.char == symbol)
   drawn.size == places.size
     and places.all(place => drawn.any(other => place.distance_to(other) <= within_a_cell))
 }
 
 // The blue ring is as wide as a marker's reach, so its far side is that much beyond the place.
-fn Reading.points_at(self, place: Point, reach: Int) -> Bool {
+fn Ruler.points_at(self, place: Point, reach: Int) -> Bool {
   dots = @dots(palette.sky)
   farthest = dots.map(dot => @hives.distance_to(dot)).max() else return false
   around = dots.filter(dot => (place.distance_to(dot) - reach).abs() <= within_a_cell / 2)
@@ -48,7 +42,7 @@ fn game_on(level: Level, spread: Int = 0) -> Game {
 test "the compass has north at the top, and rings at 1 and 2 km" {
   var player = game_on(:meadow)
   _ = player.press("z")  // At dawn, the sun covers the E.
-  map = read_map(edit player)
+  map = Ruler.on_map(player)
   for quarter, letter in "NESW".char_list() {
     expect map.lie_toward(map.places(glyph => glyph.char == letter), 90 * quarter)
   }
@@ -67,7 +61,7 @@ test "the map's sun and its beam turn 15 degrees an hour, every day, unless clou
   var player = game_on(level)
   for _ in 1..=level.days {
     for hours in 0..12 {
-      map = read_map(edit player)
+      map = Ruler.on_map(player)
       (sun, beam) = (map.places(glyph => glyph.char == '☼'), map.dots(palette.gold))
       if level == :moor and hours % 3 != 0 {
         expect sun.is_empty() and beam.is_empty() and player.screen().contains("sun hidden")
@@ -87,11 +81,11 @@ test "the aim and the markers are drawn where they are, before and after a move"
   level = each(Level.all)
   var player = game_on(level)
   _ = player.press("dddddd w")
-  var map = read_map(edit player)
+  var map = Ruler.on_map(player)
   expect map.shows('△', [at(1000, 0)]) and map.points_at(at(1250, 0), level.reach)
 
   _ = player.press("dddddd ey{down}\raaaaaa w")
-  map = read_map(edit player)
+  map = Ruler.on_map(player)
   expect map.hives == at(1000, 0)
   expect map.shows('△', [origin]) and map.points_at(at(-250, 0), level.reach)
   expect map.shows('✿', [clover.place]) and map.shows('×', [at(0, -1250)])
@@ -102,7 +96,7 @@ test "dusk shows the find where it really is, and points to each choice" {
   _ = player.press("dddddd dddddd ey")
   for place in [at(1000, 0), at(0, -1000)] {
     _ = player.press(down)
-    map = read_map(edit player)
+    map = Ruler.on_map(player)
     expect map.points_at(place, 350)
     expect map.shows('✿', [clover.place]) and map.shows('×', [at(0, -1000)])
   }
@@ -111,14 +105,14 @@ test "dusk shows the find where it really is, and points to each choice" {
 test "a find stays on the map after it has faded" {
   var player = game_on(:moor)
   _ = player.press("dddddd ey\rey\rey\r")
-  expect player.app.season.day() == 4 and read_map(edit player).shows('✿', [clover.place])
+  expect player.app.season.day() == 4 and Ruler.on_map(player).shows('✿', [clover.place])
 }
 
 test "the dusk map widens to take in a find that the hives have left behind" {
   south = Patch { ..clover, place: at(0, -1250) }
   var player = Game.playing(season_among(:moor, [south]), large)
   _ = player.press("wwww {"d".repeat(12)}sss ey{down}\rey")
-  map = read_map(edit player)
+  map = Ruler.on_map(player)
   expect map.hives == at(0, 2000) and map.shows('✿', [south.place])
 }
 
@@ -129,7 +123,7 @@ test "hives that stay put see the bloom move away, by 600 m a day" {
     expect player.press("\rey").contains("{distance} km {name}.")
   }
 
-  map = read_map(edit player)
+  map = Ruler.on_map(player)
   line = map.dots(palette.cream)
   expect map.lie_toward(line, spread)
   expect line.map(dot => origin.distance_to(dot)).max() is some(length)
@@ -149,8 +143,8 @@ test "wherever the hives have gone, dusk's line and words lead to tomorrow's new
     _ = played.mark(hives.toward(bearing, distance))
     played.end_day()
 
-    var player = Game.playing(copy played, large)
-    line = [hives] + read_map(edit player).dots(palette.cream)
+    player = Game.playing(copy played, large)
+    line = [hives] + Ruler.on_map(player).dots(palette.cream)
     opening = player.patches().filter(patch => patch.first_day == played.day() + 1)
 
     // From somewhere on the line, the bees could reach them all.
@@ -159,8 +153,9 @@ test "wherever the hives have gone, dusk's line and words lead to tomorrow's new
     // The words name the way that the line goes, if it's long enough to measure.
     end = line.max_by(stop => hives.distance_to(stop)) else panic("it starts at the hives")
     if hives.distance_to(end) > 1000 {
+      report = player.report().text()
       expect [-8, 0, 8].any(slip => {
-        player.screen().contains(" {compass_name(turn(hives.bearing_to(end), slip))}.")
+        report.contains(" {compass_name(turn(hives.bearing_to(end), slip))}.")
       })
     }
 
@@ -171,18 +166,12 @@ test "wherever the hives have gone, dusk's line and words lead to tomorrow's new
 test "the last map has the found and the missed patches on the right sides of the route" {
   var player = game_on(:meadow)
   _ = player.press("dddddd ey{down}\rey")
-  glyphs = glyphs_of(player.frame(), 43, 200)
-  spots = "12✿○".char_list().map(symbol => {
-    glyphs.first_where(glyph => glyph.char == symbol)?.spot else panic("{symbol} is missing")
-  })
+  pane = player.map()
+  spots =
+    ['1', '2'].map(day => pane.cells_with(day).first()?.middle() else panic("{day} is missing"))
 
   // The hives moved a kilometer from the first stop to the second.
-  map = Reading {
-    glyphs,
-    hives: origin,
-    center: spots[0],
-    scale: 1000.0 / (spots[1].x - spots[0].x),
-  }
+  map = Ruler { pane, hives: origin, center: spots[0], scale: 1000.0 / (spots[1].x - spots[0].x) }
 
   for (symbol, place) in [('2', at(1000, 0)), ('✿', clover.place), ('○', borage.place)] {
     drawn = map.places(glyph => glyph.char == symbol)
@@ -192,15 +181,6 @@ test "the last map has the found and the missed patches on the right sides of th
   }
 }
 
-// How many of this symbol are on the map, apart from the legend.
-fn count_drawn(edit player: Game, symbol: Char) -> Size {
-  frame = player.frame()
-  first_column = if player.app.season.phase is :daytime { frame.columns / 2 } else { 43 }
-  glyphs_of(frame, first_column, frame.columns).count(glyph => {
-    glyph.char == symbol and glyph.spot.y < F64(4 * (frame.rows - 2))
-  })
-}
-
 test "a find isn't hidden by its neighbor's name" {
   var player = Game(:meadow, 176)
   for patch in player.patches()[..4].filter(patch => patch.flower is :borage | :lavender) {
@@ -208,7 +188,7 @@ test "a find isn't hidden by its neighbor's name" {
   }
 
   expect player.press("ey").count("+10") == 2
-  expect count_drawn(edit player, '✿') == 2
+  expect player.map_without_caption().count('✿') == 2
 }
 
 test "a patch that opens where a marker once missed isn't drawn as a miss" {
@@ -216,14 +196,14 @@ test "a patch that opens where a marker once missed isn't drawn as a miss" {
   late = Patch { flower: :clover, place: at(1000, 0), first_day: 2 }
   var player = Game.playing(season_among(:meadow, [late]))
   _ = player.press("dddddd ey\r{keys}")
-  expect count_drawn(edit player, symbol) == 1
+  expect player.map_without_caption().count(symbol) == 1
 }
 
 test "today's marker shows even on top of an earlier find" {
   var player = Game.playing(season_among(:meadow, [Patch { ..clover, place: at(1000, 0) }]))
   _ = player.press("dddddd ey\rdddddd ")
-  expect count_drawn(edit player, '△') == 1
-  expect count_drawn(edit player, '▲') == 1  // It's in the count of those that are left.
+  expect player.map_without_caption().count('△') == 1
+  expect player.map().count('▲') == 1  // It's in the count of those that are left.
 }
 
 // Two patches this far apart never share a cell.
@@ -252,10 +232,10 @@ test "the smallest map shows every patch that it should, however crowded it is" 
   var player = Game.playing(played)
   for keys in ["ey", "\r", "ey", "\r", "ey"] {
     _ = player.press(keys)
-    expect count_drawn(edit player, '✿') == found
+    expect player.map_without_caption().count('✿') == found
   }
 
-  expect count_drawn(edit player, '○') == 2 - found
+  expect player.map_without_caption().count('○') == 2 - found
 }
 
 // The runs of small letters on the smallest map, once primroses at these places have been found.
@@ -266,11 +246,9 @@ fn names_drawn(places: [Point], keys: Str) -> List<Text> {
   var player = Game.playing(played)
   _ = player.press(keys)
 
-  first_column = if player.app.season.phase is :daytime { 40 } else { 43 }
   var letters = ""
-  for glyph in glyphs_of(player.frame(), first_column, 80) {
-    is_on_map = 6.0 < glyph.spot.y < 82.0  // The rows at the top and the foot have other words.
-    letters.push_char(if is_on_map and glyph.char is 'a'..='z' { glyph.char } else { ' ' })
+  for glyph in player.map_without_caption().glyphs {
+    letters.push_char(if glyph.char is 'a'..='z' { glyph.char } else { ' ' })
   }
 
   letters.words().map(word => copy word)
@@ -314,17 +292,16 @@ test "the last map fills its pane, and shows every patch and every day's number"
   moves: [Bool; 3],
 ) {
   for (columns, rows) in [(80, 24), (80, 50), large] {
-    var player = Game.playing(played_out(level, seed, moves), (columns, rows))
-    expect count_drawn(edit player, '✿') + count_drawn(edit player, '○') == player.patches().size
-    for digit in "1234".char_list()[..level.days] { expect count_drawn(edit player, digit) == 1 }
+    player = Game.playing(played_out(level, seed, moves), (columns, rows))
+    map = player.map_without_caption()
+    expect map.count('✿') + map.count('○') == player.patches().size
+    for digit in "1234".char_list()[..level.days] { expect map.count(digit) == 1 }
 
-    // The header is above the pane, and the legend and the keys are below the drawing.
-    drawn = glyphs_of(player.frame(), 43, columns)
-      .filter(glyph => { glyph.char != ' ' and glyph.spot.y < F64(4 * (rows - 2)) })
-
-    (left, right) = bounds(drawn.map(glyph => geometry.nearest(glyph.spot.x) / 2))
-    (top, bottom) = bounds(drawn.map(glyph => geometry.nearest(glyph.spot.y) / 4))
-    expect (left <= 44 and right >= columns - 2) or (top <= 2 and bottom >= rows - 4)
+    // It comes within a cell of both sides, or of both the top and the legend.
+    drawn = map.glyphs.filter(glyph => glyph.char != ' ')
+    (left, right) = bounds(drawn.map(glyph => glyph.cell.column))
+    (top, bottom) = bounds(drawn.map(glyph => glyph.cell.row))
+    expect (left <= 1 and right >= map.columns - 2) or (top <= 1 and bottom >= map.rows - 3)
   }
 }
 
@@ -335,31 +312,26 @@ test "hives that stood on a patch are numbered beside it, once for all their day
 
   // A wider label is nearer on the row above.
   player = Game.playing(season_among(:moor, patches))
-  lines = player.press("dddddd ey{down}\rey\rey\rey").lines()
-  row = lines.find_where(line => line.contains("✿")) else panic("the clover was found")
-  column = lines[row].cut_text("✿").0.char_count()
-  expect lines[row - 1].cut_text("2,3,4").0.char_count() == column - 2
+  _ = player.press("dddddd ey{down}\rey\rey\rey")
+  map = player.map_without_caption()
+  [find] = map.cells_with('✿') else panic("the clover was found")
+  expect map.find("2,3,4") == [Cell { column: find.column - 2, row: find.row - 1 }]
 }
 
 test "looking back, the map points to the page's patch from that day's hives" {
   (keys, flower) = each(("n]", Flower.borage), ("n]]", :lime))
   var player = season_over(large)
-  expect glyphs_of(player.frame(), 43, 200).all(glyph => glyph.color != palette.sky)
+  expect player.map().glyphs.all(glyph => glyph.color != palette.sky)
 
   _ = player.press(keys)
-  glyphs = glyphs_of(player.frame(), 43, 200)
+  pane = player.map()
   patch = player.patches().first_where(patch => patch.flower == flower) else panic("it grows here")
-  symbol = glyphs.first_where(
+  symbol = pane.glyphs.first_where(
     glyph => glyph.char is '✿' | '○' and glyph.color == palette.color_of(flower)
   ) else panic("it's drawn")
-  center = glyphs.first_where(glyph => glyph.char == '1')?.spot else panic("day 1 is drawn")
-  dots = (symbol.spot.x - center.x).hypot(symbol.spot.y - center.y)
-  map = Reading {
-    glyphs,
-    hives: origin,
-    center,
-    scale: F64(origin.distance_to(patch.place)) / dots,
-  }
+  center = pane.cells_with('1').first()?.middle() else panic("day 1 is drawn")
+  dots = (symbol.cell.middle().x - center.x).hypot(symbol.cell.middle().y - center.y)
+  map = Ruler { pane, hives: origin, center, scale: F64(origin.distance_to(patch.place)) / dots }
 
   expect map.points_at(patch.place, patch_radius)
   expect map.dots(palette.sky).any(dot => origin.distance_to(dot) <= 2 * within_a_cell)

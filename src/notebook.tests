@@ -1,5 +1,4 @@
 import random
-import extra/tui { Color }
 import ./app { replace_notebook }
 import ./dance { Dance, Visit }
 import ./daylight { clock_text, hour, minute, sun_at }
@@ -7,7 +6,6 @@ import ./flowers { Patch }
 import ./game { Game, down, right, up }
 import ./geometry { turn_between }
 import ./palette
-import ./ruler { glyphs_of }
 import ./season { season_among }
 
 const escape = "\x1b"
@@ -227,13 +225,6 @@ pub fn season_over(size: (Int, Int) = (80, 24)) -> Game {
   player
 }
 
-// The map's markers and their colors, from north to south. The top row has a count.
-pub fn markers_drawn(edit player: Game) -> List<(Char, Color)> {
-  glyphs_of(player.frame(), 40, 80)
-    .filter(glyph => glyph.char is '▲' | '△' and glyph.spot.y > 6.0)
-    .map(glyph => (glyph.char, glyph.color))
-}
-
 // Whether each of the three pages says "marked". This leaves the last one open.
 fn pages_marked(edit player: Game) -> List<Bool> {
   ["[[", "]", "]"].map(keys => player.press(keys).contains("marked"))
@@ -242,7 +233,7 @@ fn pages_marked(edit player: Game) -> List<Bool> {
 test "a marker belongs to the open page, until it's taken back" {
   var player = three_pages()
   _ = player.press("{aim_at_lime} ")
-  expect markers_drawn(edit player) == [('▲', palette.color_of(:lime))]
+  expect player.map_without_caption().symbols(['▲', '△']) == [('▲', palette.color_of(:lime))]
   expect pages_marked(edit player) == [false, false, true]
   _ = player.press("u")
   expect pages_marked(edit player) == [false, false, false]
@@ -261,7 +252,8 @@ test "a marker belongs to the page of the dance in close-up, and others are plai
   // The second is placed before any of her runs has ended, and the third after she has gone.
   _ = player.press("pzz ww2 zww ")
   plain = ('△', palette.cream)
-  expect markers_drawn(edit player) == [('▲', palette.color_of(:lime)), plain, plain]
+  expect player.map_without_caption().symbols(['▲', '△'])
+    == [('▲', palette.color_of(:lime)), plain, plain]
   expect player.press("n").contains("marked") and not player.press("u").contains("marked")
 }
 
@@ -271,13 +263,14 @@ test "a marker for buckwheat, which is nearly white, differs from a plain one by
   follow_new_dance(edit player, 0)
   _ = player.press("z {escape}")
   expect player.press("ww ").contains("▲ 2 left")
-  expect markers_drawn(edit player) == [('△', palette.cream), ('▲', palette.color_of(:buckwheat))]
+  expect player.map_without_caption().symbols(['▲', '△'])
+    == [('△', palette.cream), ('▲', palette.color_of(:buckwheat))]
 }
 
 test "a marker finds a patch whatever its own pollen" {
   var player = three_pages()
   _ = player.press("[{aim_at_lime} ")
-  expect markers_drawn(edit player) == [('▲', palette.color_of(:borage))]
+  expect player.map_without_caption().symbols(['▲', '△']) == [('▲', palette.color_of(:borage))]
   expect player.press("ey").contains("lime, in full bloom, 35 m off")
     and player.app.season.markers.reward() == 10
 }

@@ -1,11 +1,19 @@
 // One part of the screen, cell by cell. Tests read every drawing through this, and game.tests says
 // where on the screen each part is.
 import extra/tui { Color, Frame }
+import ./sketch { Sketch, Spot }
 
 // These count from the pane's top left.
 pub data Cell { column: Int, row: Int }
 
+pub fn Cell.moved(self, across: Int) -> Cell { Cell { ..self, column: @column + across } }
+
+// This is in dots, of which a cell has 2 by 4.
+pub fn Cell.middle(self) -> Spot { Spot { x: F64(@column * 2) + 0.5, y: F64(@row * 4) + 1.5 } }
+
 pub data Glyph { char: Char, color: Color, is_dim: Bool, cell: Cell }
+
+pub fn Glyph.is_dots(self) -> Bool { @char is '⠁'..='⣿' }
 
 // The glyphs are in reading order, with one for every cell.
 pub data Pane { columns: Size, rows: Size, glyphs: List<Glyph> }
@@ -45,6 +53,39 @@ pub fn Pane.new(
 }
 
 fn blank_at(cell: Cell) -> Glyph { Glyph { char: ' ', color: :usual, is_dim: false, cell } }
+
+// A blank sketch of this size, which has the center and the radius of a round drawing.
+pub fn Pane.blank_sketch(self) -> Sketch { Sketch.new(@columns, @rows, :usual) }
+
+// This is none off the pane.
+pub fn Pane.at(self, cell: Cell) -> Char? {
+  if not (0 <= cell.column < @columns and 0 <= cell.row < @rows) { return none }
+  @glyphs[cell.row * @columns + cell.column].char
+}
+
+pub fn Pane.cells_with(self, char: Char) -> List<Cell> {
+  @glyphs.filter(glyph => glyph.char == char).map(glyph => glyph.cell)
+}
+
+pub fn Pane.count(self, char: Char) -> Size { @cells_with(char).size }
+
+// Each of these symbols that's drawn, with its color, in reading order.
+pub fn Pane.symbols(self, wanted: [Char]) -> List<(Char, Color)> {
+  @glyphs.filter(glyph => wanted.has(glyph.char)).map(glyph => (glyph.char, glyph.color))
+}
+
+// Each cell where this text begins.
+pub fn Pane.find(self, text: Str) -> List<Cell> {
+  chars = text.char_list()
+  @cells_with(chars[0])
+    .filter(start => every i in 0..chars.size { @at(start.moved(i)) == chars[i] })
+}
+
+pub fn Pane.erase(edit self, start: Cell, width: Size) {
+  for column in start.column..start.column + width {
+    @glyphs[start.row * @columns + column] = blank_at(Cell { ..start, column })
+  }
+}
 
 pub fn Pane.line(self, row: Size) -> Text {
   var text = ""

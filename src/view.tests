@@ -1,7 +1,5 @@
-import extra/tui
 import ./game { Game, down, left, right, up }
-import ./geometry { Point, nearest, origin, turn, turn_between }
-import ./sketch { Spot }
+import ./geometry { Point, turn, turn_between }
 import ./levels { Level }
 
 test "the clock and the sun move, unless the game is paused" {
@@ -25,7 +23,7 @@ test "each dancer is numbered" {
 test "the day waits while the terminal is too small" {
   var game = Game()
   game.session.resize((79, 24))
-  expect game.screen().contains("80 by 24")
+  expect game.frame().text().contains("80 by 24")
   _ = game.watch(1s)
   expect game.app.season.colony.now == 0
 }
@@ -221,14 +219,8 @@ test "the needle for the right place stays on the chalk, however old that is" {
 
 // Looks for a + that isn't the sign of one of the dial's numbers.
 fn needle_column(game: Game) -> Int? {
-  for line in game.comb().lines() {
-    chars = line.char_list()
-    for column in 0..chars.size - 1 {
-      if chars[column] == '+' and not chars[column + 1].is_digit() { return column }
-    }
-  }
-
-  none
+  comb = game.comb()
+  comb.cells_with('+').first_where(cell => comb.at(cell.moved(1))?.is_digit() != true)?.column
 }
 
 test "later levels give less help" {
@@ -335,53 +327,6 @@ test "the bees behind the menu never stop" {
   expect app.is_in_menu and app.is_clock_running()
 }
 
-// The middle of the cells on the comb that are dotted in this color, in dots from the top left.
-fn middle_of_dots(frame: tui.Frame, color: tui.Color) -> Spot {
-  var x = 0.0, y = 0.0, count = 0.0
-  for row, runs in frame.runs() {
-    var column = 0
-    for run in runs {
-      for char in run.text.chars {
-        if column < 40 and run.style.color == color and char is '⠁'..='⣿' {
-          (x, y, count) = (x + F64(column * 2) + 0.5, y + F64(row * 4) + 1.5, count + 1.0)
-        }
-
-        column += 1
-      }
-    }
-  }
-
-  Spot { x: x / count, y: y / count }
-}
-
-// Works out a place as a player would, from the chalk and the words beside it.
-fn read_from_screen(frame: tui.Frame, pollen: tui.Color) -> Point {
-  lines = frame.text().lines()
-  suns = lines[20].cut_text("°").0.split('-').filter_map(word => word.to_int())
-  seconds = lines[21].cut('s').0.words().filter_map(word => word.to_float())
-  dial_center = Spot { x: 40.4, y: 42.0 }
-  angle = nearest(dial_center.heading_to(middle_of_dots(frame, pollen)))
-  origin.toward(turn(suns.sum() / 2, angle), nearest(1000.0 * seconds.sum() / F64(seconds.size)))
-}
-
-test "a patch can be found from nothing but the screen, at any hour" {
-  var game = Game(:valley, each(1, 2, 3))
-  _ = game.press("z".repeat(each(0, 5, 10)))
-  colony = game.app.season.colony
-  bee = [0, 1, 2, 3, 4, 5].first_where(bee => colony.dance_of(bee) is none) else 0
-  while game.app.season.colony.dance_of(bee)?.runs.first()?.start != game.app.season.colony.now {
-    game.app.tick()
-  }
-
-  _ = game.press("{bee + 1}")
-  dance = game.app.tracing?.dance else panic("she has just begun")
-  while game.app.season.colony.now < dance.end { game.app.tick() }
-
-  game.mark(read_from_screen(game.frame(), palette.color_of(dance.visit.patch.flower)))
-  _ = game.press("ey")
-  expect game.app.season.markers.has_found(dance.visit.patch)
-}
-
 type Columns = Int where 0 <= it <= 130
 type Rows = Int where 0 <= it <= 40
 type Step = key(u8) | wait | end_day | resize(Columns, Rows)
@@ -399,7 +344,7 @@ test "no keys or window sizes break the game" (level: Level, seed: u64, steps: L
       :resize(columns, rows) => game.session.resize((columns, rows))
     }
 
-    _ = game.screen()
+    _ = game.frame()
     expect 0 <= game.app.season.markers_left() <= game.app.season.level().markers
   }
 }

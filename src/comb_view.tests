@@ -35,7 +35,7 @@ fn game_on(level: Level, size: (Int, Int) = large) -> Game {
 
 fn read_dial(player: Game) -> Ruler {
   comb = player.comb()
-  Ruler.by_rings(comb, origin, comb.blank_sketch().center(), glyph => glyph.color == dial.color)
+  Ruler.by_rings(comb, origin, comb.center, glyph => glyph.color == dial.color)
 }
 
 fn is_near_any(place: Point, others: [Point], distance: Int) -> Bool {

@@ -1,10 +1,11 @@
 // What the map shows when several things want the same cells.
-import ./chart { Cell, Chart, Columns, Rows, Word, chalk_at, charts_of_season }
+import ./chart { Chart, ExtraColumns, ExtraRows, chalk_at, charts_of_season }
 import ./daylight { dusk, hour, minute }
 import ./flowers { Flower, Patch }
 import ./game { Game, down }
 import ./geometry { Angle, Point, origin }
 import ./levels { Level }
+import ./pane { Cell, Word }
 import ./season { season_among }
 
 // A game that's paused as its second day starts, after these markers and this move.
@@ -35,9 +36,9 @@ fn borage_at_the_sun() -> Game {
   player
 }
 
-fn has_sun(edit player: Game, bearing: Angle) -> Bool {
-  map = Chart.on_screen(edit player)
-  map.cells_with('☼') == [map.rim(bearing)]
+fn has_sun(player: Game, bearing: Angle) -> Bool {
+  map = Chart.on_screen(player)
+  map.pane.cells_with('☼') == [map.rim(bearing)]
 }
 
 fn place_of(player: Game, flower: Flower) -> Point {
@@ -47,34 +48,35 @@ fn place_of(player: Game, flower: Flower) -> Point {
 
 test "a name doesn't hide a page's sun" {
   var player = clover_at_the_sun()
-  expect player.screen().contains("page's sun 153°") and has_sun(edit player, 153)
+  expect player.screen().contains("page's sun 153°") and has_sun(player, 153)
 }
 
 test "a name doesn't hide the present sun, and the sun doesn't hide the find beside it" {
   var player = lavender_at_the_sun()
-  expect player.screen().contains("07:00") and has_sun(edit player, 105)
-  map = Chart.on_screen(edit player)
-  expect map.at(map.cell_of(place_of(player, :lavender))) == '✿'
+  expect player.screen().contains("07:00") and has_sun(player, 105)
+  map = Chart.on_screen(player)
+  expect map.pane.at(map.cell_of(place_of(player, :lavender))) == '✿'
 }
 
 test "a find doesn't hide either sun" {
   var player = borage_at_the_sun()
-  expect has_sun(edit player, 195)
-  expect player.press("3z").contains("page's sun 197°") and has_sun(edit player, 197)
+  expect has_sun(player, 195)
+  expect player.press("3z").contains("page's sun 197°") and has_sun(player, 197)
 }
 
 fn expect_sun_hives_and_markers(map: Chart) {
-  expect map.cells_with('☼') == if map.sun() is some(bearing) { [map.rim(bearing)] } else { [] }
-  expect map.cells_with('⌂') == [map.cell_of(map.season.hives())]
+  expect map.pane.cells_with('☼')
+    == if map.sun() is some(bearing) { [map.rim(bearing)] } else { [] }
+  expect map.pane.cells_with('⌂') == [map.cell_of(map.season.hives())]
   for (cell, symbol) in map.symbols() {
-    if symbol == '△' { expect map.at(cell) == '△' }
+    if symbol == '△' { expect map.pane.at(cell) == '△' }
   }
 }
 
 test "the map has just the sun that it should, and the hives and today's markers show too" (
   level: Level,
   seed: u64,
-  extra: (Columns, Rows),
+  extra: (ExtraColumns, ExtraRows),
 ) {
   for map in charts_of_season(level, seed, extra) { expect_sun_hives_and_markers(map) }
 }
@@ -98,38 +100,39 @@ test "dusk shows the new flowers' spot where a name would be, whichever move is 
   player.mark_all([(162, 1300), (249, 1050)])
   expect player.press("ey").contains("1.01 km south-west")
   for _ in 0..4 {
-    map = Chart.on_screen(edit player)
-    expect map.at(map.cell_of(map.season.hives().toward(237, 1010))) == '◇'
-    expect map.cells_with('◇').size == 2  // One is in the legend.
-    expect map.cells_with('✿').size == 5
+    map = Chart.on_screen(player)
+    expect map.pane.at(map.cell_of(map.season.hives().toward(237, 1010))) == '◇'
+    expect map.pane.cells_with('◇').size == 2  // One is in the legend.
+    expect map.pane.cells_with('✿').size == 5
     expect player.press(down).contains("···◇ toward new flowers")
   }
 }
 
 fn expect_new_flowers(map: Chart) {
-  in_legend = Cell { column: 4, row: map.lines.size - 1 }
-  drawn = map.cells_with('◇').filter(cell => cell != in_legend)
+  in_legend = Cell { column: 4, row: map.pane.rows - 1 }
+  drawn = map.pane.cells_with('◇').filter(cell => cell != in_legend)
   expect drawn.size == 1
 
   // It's in a free cell, and every cell that's nearer to the spot is taken.
   taken = [map.cell_of(map.season.hives())] + map.symbols().map(((cell, _)) => cell)
   spot = map.cell_of(map.season.next_bloom())
   expect not taken.has(drawn[0])
-  for row, line in map.lines {
-    for column in 0..line.size {
-      cell = Cell { column, row }
-      if spot.distance_to(cell) < spot.distance_to(drawn[0]) { expect taken.has(cell) }
-    }
+  for glyph in map.pane.glyphs {
+    if spot.distance_to(glyph.cell) < spot.distance_to(drawn[0]) { expect taken.has(glyph.cell) }
   }
 }
 
 test "every dusk's map has one mark for the new flowers, in the free cell nearest to their spot" (
   level: Level,
   seed: u64,
-  extra: (Columns, Rows),
+  extra: (ExtraColumns, ExtraRows),
 ) {
   for map in charts_of_season(level, seed, extra) {
-    if map.is_at_dusk() { expect_new_flowers(map) } else { expect map.cells_with('◇').is_empty() }
+    if map.is_at_dusk() {
+      expect_new_flowers(map)
+    } else {
+      expect map.pane.cells_with('◇').is_empty()
+    }
   }
 }
 
@@ -148,18 +151,14 @@ test "the new flowers' mark gets past the hives, a find and a row of misses" {
   expect_new_flowers(Chart.at_dusk(season, spot, extra))
 }
 
-fn words_on_row(edit player: Game, row: Int) -> Text {
-  Chart.on_screen(edit player)
-    .words()
-    .filter(word => word.cell.row == row)
-    .map(word => word.text)
-    .join(" ")
+fn words_on_row(player: Game, row: Int) -> Text {
+  player.map().words().filter(word => word.cell.row == row).map(word => word.text).join(" ")
 }
 
 test "a name leaves no piece of a compass label, and the names that had room stay where they were" {
   var player = clover_at_the_sun()
-  expect words_on_row(edit player, 17) == "210"
-  words = Chart.on_screen(edit player).words()
+  expect words_on_row(player, 17) == "210"
+  words = player.map().words()
   for (text, column, row) in [("borage", 4, 7), ("poppy", 25, 7), ("borage", 17, 10)] {
     expect words.has(Word { text, cell: Cell { column, row } })
   }
@@ -169,7 +168,7 @@ test "a name leaves no piece of a compass label, and the names that had room sta
 
 test "a name slides in from the map's edge" {
   var player = borage_at_the_sun()
-  expect words_on_row(edit player, 19) == "mustard borage"
+  expect words_on_row(player, 19) == "mustard borage"
 }
 
 test "a name keeps off dusk's legend" {
@@ -188,6 +187,6 @@ test "a compass label is whole or left out as the sun passes it" {
     (11, 0, 165, "210 150"),
   ] {
     player.wait_until((hours - 6) * hour + minutes * minute)
-    expect has_sun(edit player, sun) and words_on_row(edit player, 17) == labels
+    expect has_sun(player, sun) and words_on_row(player, 17) == labels
   }
 }

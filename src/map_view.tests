@@ -4,7 +4,7 @@ import ./game { Game, down }
 import ./geometry { Angle, compass_name, origin, turn, turn_between }
 import ./levels { Level }
 import ./notebook { season_over }
-import ./pane { Cell }
+import ./pane { Cell, Pane }
 import ./ruler { Ruler }
 import ./season { season_among }
 
@@ -238,26 +238,26 @@ test "the smallest map shows every patch that it should, however crowded it is" 
   expect player.map_without_caption().count('○') == 2 - found
 }
 
-// The runs of small letters on the smallest map, once primroses at these places have been found.
-fn names_drawn(places: [Point], keys: Str) -> List<Text> {
+// Finds primroses at these places, on the smallest terminal.
+fn finding_primroses(places: [Point], keys: Str) -> Game {
   var played =
     season_among(:moor, places.map(place => Patch { flower: :primrose, place, first_day: 1 }))
   for place in places { _ = played.mark(place) }
   var player = Game.playing(played)
   _ = player.press(keys)
+  player
+}
 
-  var letters = ""
-  for glyph in player.map_without_caption().glyphs {
-    letters.push_char(if glyph.char is 'a'..='z' { glyph.char } else { ' ' })
-  }
-
-  letters.words().map(word => copy word)
+// The compass's labels have no small letters.
+fn names_on(map: Pane) -> List<Text> {
+  map.words().map(word => word.text).filter(text => text != text.upper_ascii())
 }
 
 test "a name that would touch another is moved, or else left out" {
   keys = each("e", "e\r")
   row = [at(-500, 1200), at(500, 1200), at(0, 1200), at(100, -1200)]
-  expect names_drawn(row, keys) == ["primrose", "primrose", "primrose"]
+  map = finding_primroses(row, keys).map_without_caption()
+  expect names_on(map) == ["primrose", "primrose", "primrose"]
 }
 
 type Offset = Int where -900 <= it <= 900
@@ -265,7 +265,7 @@ type Offset = Int where -900 <= it <= 900
 test "names never run together, however crowded the map is" (offsets: [(Offset, Offset); 4]) {
   places = offsets.map(((east, north)) => at(east, 1000 + north / 2))
   for keys in ["e", "e\r"] {
-    words = names_drawn(places, keys)
+    words = names_on(finding_primroses(places, keys).map_without_caption())
     expect not words.is_empty() and words.all(word => word == "primrose")
   }
 }

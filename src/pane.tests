@@ -8,6 +8,11 @@ pub data Cell { column: Int, row: Int }
 
 pub fn Cell.moved(self, across: Int) -> Cell { Cell { ..self, column: @column + across } }
 
+// This is squared. A row is as high as two columns are wide.
+pub fn Cell.distance_to(self, other: Cell) -> Int {
+  (other.column - @column).pow(2) + (2 * (other.row - @row)).pow(2)
+}
+
 // This is in dots, of which a cell has 2 by 4.
 pub fn Cell.middle(self) -> Spot { Spot { x: F64(@column * 2) + 0.5, y: F64(@row * 4) + 1.5 } }
 
@@ -15,8 +20,9 @@ pub data Glyph { char: Char, color: Color, is_dim: Bool, cell: Cell }
 
 pub fn Glyph.is_dots(self) -> Bool { @char is '⠁'..='⣿' }
 
-// The glyphs are in reading order, with one for every cell.
-pub data Pane { columns: Size, rows: Size, glyphs: List<Glyph> }
+// The glyphs are in reading order, with one for every cell. `center` and `radius` are those of a
+// round drawing that fills the pane, in dots.
+pub data Pane { columns: Size, rows: Size, glyphs: List<Glyph>, center: Spot, radius: F64 }
 
 // Cuts a pane out of a frame, leaving out this many cells on each side.
 pub fn Pane.new(
@@ -49,13 +55,11 @@ pub fn Pane.new(
     }
   }
 
-  Pane { columns, rows, glyphs }
+  blank = Sketch.new(columns, rows, :usual)
+  Pane { columns, rows, glyphs, center: blank.center(), radius: blank.radius() }
 }
 
 fn blank_at(cell: Cell) -> Glyph { Glyph { char: ' ', color: :usual, is_dim: false, cell } }
-
-// A blank sketch of this size, which has the center and the radius of a round drawing.
-pub fn Pane.blank_sketch(self) -> Sketch { Sketch.new(@columns, @rows, :usual) }
 
 // This is none off the pane.
 pub fn Pane.at(self, cell: Cell) -> Char? {
@@ -100,4 +104,25 @@ pub fn Pane.text(self) -> Text { @lines().join("\n") }
 // The lines that aren't blank, with single spaces between their words.
 pub fn Pane.prose(self) -> List<Text> {
   @lines().filter(line => not line.is_blank()).map(line => line.words().list().join(" "))
+}
+
+// A piece of text, and the cell that it begins in.
+pub data Word { text: Text, cell: Cell }
+
+// Each run of letters and digits.
+pub fn Pane.words(self) -> List<Word> {
+  var words = List<Word>()
+  for row, line in @lines() {
+    var text = ""
+    for column, char in line.char_list() + [' '] {
+      if char is 'a'..='z' | 'A'..='Z' | '0'..='9' {
+        text.push_char(char)
+      } else if not text.is_empty() {
+        words.push(Word { text, cell: Cell { column: column - text.size, row } })
+        text = ""
+      }
+    }
+  }
+
+  words
 }

@@ -1,13 +1,14 @@
 // Every word and number on the map is whole, and is left out only for want of room.
-import ./chart { Cell, Chart, Columns, Rows, Word, chalk_at, charts_of_season }
+import ./chart { Chart, ExtraColumns, ExtraRows, chalk_at, charts_of_season }
 import ./daylight { hour }
 import ./flowers { Flower, Patch }
 import ./geometry { Point }
 import ./levels { Level }
+import ./pane { Cell, Word }
 import ./season { season_among }
 
 fn Word.cells(self) -> List<Cell> {
-  List.filled_by(@text.char_count(), index => Cell { ..@cell, column: @cell.column + index })
+  List.filled_by(@text.char_count(), index => @cell.moved(index))
 }
 
 fn Word.touches(self, other: Word) -> Bool {
@@ -16,7 +17,7 @@ fn Word.touches(self, other: Word) -> Bool {
 
 // The legend, or else the count of markers left and any "page's sun".
 fn Chart.captions(self) -> List<Word> {
-  (columns, last_row) = (@lines[0].size, @lines.size - 1)
+  (columns, last_row) = (@pane.columns, @pane.rows - 1)
   if @is_at_dusk() {
     return [Word { text: "···◇ toward new flowers", cell: Cell { column: 1, row: last_row } }]
   }
@@ -36,7 +37,7 @@ fn Chart.compass(self) -> List<Word> {
   List.filled_by(12, index => {
     text = "N 30 60 E 120 150 S 210 240 W 300 330".words().list()[index]
     rim = @rim(30 * index)
-    Word { text, cell: Cell { ..rim, column: rim.column - text.size / 2 } }
+    Word { text, cell: rim.moved(-(text.size / 2)) }
   })
 }
 
@@ -45,9 +46,9 @@ fn Chart.names(self) -> List<(Word, Word)> {
   @season.markers.all.filter_map(marker => {
     :found(patch) = marker.outcome else return none
     (cell, text) = (@cell_of(patch.place), patch.flower.name)
-    if patch.bloom_on(@season.day()) is none or @at(cell) is none { return none }
+    if patch.bloom_on(@season.day()) is none or @pane.at(cell) is none { return none }
 
-    column = (cell.column - text.size / 2).clamp(0, @lines[0].size - text.size)
+    column = (cell.column - text.size / 2).clamp(0, @pane.columns - text.size)
     outward = if patch.place.north > @season.hives().north { -1 } else { 1 }
     (
       Word { text, cell: Cell { column, row: cell.row + outward } },
@@ -57,19 +58,19 @@ fn Chart.names(self) -> List<(Word, Word)> {
 }
 
 fn Chart.has_room_for(self, word: Word, others: [Word]) -> Bool {
-  word.cells().all(cell => @at(cell) is some(char) and not "⌂△☼✿×◇".char_list().has(char))
+  word.cells().all(cell => @pane.at(cell) is some(char) and not "⌂△☼✿×◇".char_list().has(char))
     and not others.any(other => word.touches(other))
 }
 
 fn expect_whole_words(map: Chart) {
   captions = map.captions()
   for caption in captions {
-    expect caption.cells().filter_map(cell => map.at(cell)) == caption.text.char_list()
+    expect caption.cells().filter_map(cell => map.pane.at(cell)) == caption.text.char_list()
   }
 
   // Any other word is a whole compass label or a whole name, where that belongs.
   captioned = captions.flat_map(caption => caption.cells())
-  words = map.words().filter(word => not word.cells().all(cell => captioned.has(cell)))
+  words = map.pane.words().filter(word => not word.cells().all(cell => captioned.has(cell)))
   (compass, sides) = (map.compass(), map.names())
   names = words.filter(word => not compass.has(word))
   for name in names {
@@ -89,7 +90,7 @@ fn expect_whole_words(map: Chart) {
 
   // Only a caption, or a symbol that comes before it in this order, may hide a symbol.
   for (cell, symbol) in map.symbols() {
-    shown = map.at(cell) else continue
+    shown = map.pane.at(cell) else continue
     order = "⌂△☼✿×".char_list()
     expect captioned.has(cell) or (order.find(shown) is some(rank) and order[rank..].has(symbol))
   }
@@ -98,7 +99,7 @@ fn expect_whole_words(map: Chart) {
 test "every word on the map is whole, hides no symbol, and shows if it has room" (
   level: Level,
   seed: u64,
-  extra: (Columns, Rows),
+  extra: (ExtraColumns, ExtraRows),
 ) {
   for map in charts_of_season(level, seed, extra) { expect_whole_words(map) }
 }

@@ -1,11 +1,9 @@
 // Reads back the sun that the map shows beside the chalk.
-import ./game { Game, right }
+import ./game { Game, escape, has_all, right, time_at }
 import ./geometry { origin, turn_between }
-import ./notebook { aim_at_lime, follow_new_dance, has_all, three_pages, time_at }
 import ./palette
 import ./ruler { Ruler }
-
-const escape = "\x1b"
+import ./scenes { aim_at_lime, three_pages }
 
 // On a terminal this large, a cell at the map's rim takes up about a degree.
 const large = (320, 84)
@@ -90,7 +88,7 @@ test "a page that was seen in sunshine keeps its sun under cloud" {
 
 test "chalk that was seen under cloud has no sun beside it, even once the sky has cleared" {
   var player = Game(:moor, each(1, 2, 7))
-  follow_new_dance(edit player, time_at(7))
+  _ = player.follow_new_dance(time_at(7))
   player.wait_until(time_at(8, 30))
   expect player.screen().contains("seen at") and has_unnamed_sun(player, none)
 
@@ -152,7 +150,7 @@ test "dusk's map and the last map have no sun" {
 
 test "the words never cover the map's sun, whatever the terminal's shape" {
   var player = Game(:meadow, 7)
-  follow_new_dance(edit player, time_at(10, each(0, 30, 45)))
+  _ = player.follow_new_dance(time_at(10, each(0, 30, 45)))
   sun = sun_at(player.app.season.colony.now)
   while player.app.notebook.pages.is_empty() { player.app.tick() }
   for columns in 80..=92 {

@@ -7,8 +7,8 @@ import ./flowers { Patch }
 import ./game { Game }
 import ./geometry { Point, nearest, origin, turn, turn_between }
 import ./levels { Level }
-import ./notebook { season_over, three_pages }
 import ./ruler { Ruler }
+import ./scenes { season_over, three_pages }
 import ./season { season_among }
 
 // On a terminal this large, a cell of the dial is about 30 ms wide and 60 ms high.
@@ -16,18 +16,6 @@ const large = (320, 84)
 const within_a_cell = 45
 
 const borage = Patch { flower: :borage, place: Point { east: 1200, north: 1200 }, first_day: 1 }
-
-// Waits for the first forager to begin a dance, at this time or later.
-fn next_dance(edit player: Game, time: Millis) -> Dance {
-  for start in time..daylight.dusk by daylight.tick {
-    player.wait_until(start)
-    if player.app.season.colony.dance_of(0) is some(dance) and dance.runs[0].start == start {
-      return dance
-    }
-  }
-
-  panic("she didn't dance")
-}
 
 fn game_on(level: Level, size: (Int, Int) = large) -> Game {
   Game.playing(season_among(level, [borage]), size)
@@ -55,8 +43,7 @@ test "the dial has the sun at the top, and its numbers go clockwise" {
 
 test "each run is chalked at its own angle and length, and timed" {
   var player = game_on(each(Level.valley, Level.moor))
-  dance = next_dance(edit player, each(0, 5, 10) * hour)
-  _ = player.press("1")
+  dance = player.follow_new_dance(each(0, 5, 10) * hour, by_bee: 0)
   player.wait_until(dance.end)
   comb = read_dial(player)
 
@@ -108,14 +95,13 @@ fn expect_her_runs(edit player: Game, dance: Dance, find_her: fn(Ruler) -> Point
 
 test "a dancer who is followed walks each run while it lasts" {
   var player = game_on(:valley)
-  dance = next_dance(edit player, 0)
-  _ = player.press("1")
+  dance = player.follow_new_dance(0, by_bee: 0)
   expect_her_runs(edit player, dance, comb => middle_of(comb.dots(palette.cream)))
 }
 
 test "a dancer in the crowd walks her runs too, beside a number in her pollen's color" {
   var player = game_on(:valley)
-  dance = next_dance(edit player, 0)
+  dance = player.wait_for_dance(0, by_bee: 0).dance
   tags = player.comb().glyphs.filter(glyph => glyph.char == '1')
   expect tags[0].color == palette.color_of(:borage)
 
@@ -138,13 +124,7 @@ test "a patch can be found from nothing but the screen, at any hour" {
   _ = player.press("z".repeat(each(0, 5, 10)))
   colony = player.app.season.colony
   bee = [0, 1, 2, 3, 4, 5].first_where(bee => colony.dance_of(bee) is none) else 0
-  while player.app.season.colony.dance_of(bee)?.runs.first()?.start
-      != player.app.season.colony.now {
-    player.app.tick()
-  }
-
-  _ = player.press("{bee + 1}")
-  dance = player.app.tracing?.dance else panic("she has just begun")
+  dance = player.follow_new_dance(colony.now, by_bee: bee)
   while player.app.season.colony.now < dance.end { player.app.tick() }
 
   player.mark(read_from_screen(player, palette.color_of(dance.visit.patch.flower)))
@@ -154,7 +134,7 @@ test "a patch can be found from nothing but the screen, at any hour" {
 
 test "a run is traced if it ends while she's being followed, and not before it ends" {
   var player = game_on(:valley, (80, 24))
-  runs = next_dance(edit player, 0).runs
+  runs = player.wait_for_dance(0, by_bee: 0).dance.runs
   player.wait_until(runs[1].start + 500)
   _ = player.press("1")
   tracing = player.app.tracing else panic("she's dancing")
@@ -168,7 +148,7 @@ test "a run is traced if it ends while she's being followed, and not before it e
 
 test "chalk that was drawn as the clouds came over keeps its time, and doesn't give away the sun" {
   var player = Game.playing(season_among(:moor, [Patch { ..borage, first_day: 0 }]))
-  dance = next_dance(edit player, 0)
+  dance = player.wait_for_dance(0, by_bee: 0).dance
   last = dance.runs[dance.runs.size - 1]
   expect dance.runs[0].start < hour < last.start
 

@@ -1,38 +1,17 @@
 // What the map shows when several things want the same cells.
 import ./chart { Chart, ExtraColumns, ExtraRows, chalk_at, charts_of_season }
-import ./daylight { dusk, hour, minute }
+import ./daylight { dusk, minute }
 import ./flowers { Flower, Patch }
-import ./game { Game, down }
+import ./game { Game, down, time_at }
 import ./geometry { Angle, Point, origin }
 import ./levels { Level }
 import ./pane { Cell, Word }
+import ./scenes { borage_at_the_sun, clover_at_the_sun, second_day }
 import ./season { season_among }
-
-// A game that's paused as its second day starts, after these markers and this move.
-fn second_day(level: Level, seed: u64, aims: [(Angle, Int)], move: Str) -> Game {
-  var player = Game(level, seed)
-  player.mark_all(aims)
-  _ = player.press("e")
-  player.move_to(move)
-  player
-}
-
-fn clover_at_the_sun() -> Game {
-  var player =
-    second_day(:valley, 20, [(39, 1650), (309, 1750), (9, 900), (129, 1150)], "borage, 0.90 km")
-  _ = player.press("zzzz5z")
-  player
-}
 
 fn lavender_at_the_sun() -> Game {
   var player = second_day(:meadow, 16, [(48, 1500), (336, 1650), (129, 1600)], "borage")
   _ = player.press("z")
-  player
-}
-
-fn borage_at_the_sun() -> Game {
-  var player = second_day(:meadow, 102, [(147, 1400), (54, 1750), (219, 1500)], "lime, 1.75 km")
-  _ = player.press("zzzzzzz")
   player
 }
 
@@ -186,7 +165,7 @@ test "a compass label is whole or left out as the sun passes it" {
     (10, 12, 153, "210"),
     (11, 0, 165, "210 150"),
   ] {
-    player.wait_until((hours - 6) * hour + minutes * minute)
+    player.wait_until(time_at(hours, minutes))
     expect has_sun(player, sun) and words_on_row(player, 17) == labels
   }
 }

@@ -3,18 +3,29 @@
 import extra/term_ui as ui
 import extra/tui
 import ./app { App, app_playing }
-import ./daylight { Millis, dusk, tick }
+import ./colony { forager_count }
+import ./dance { Dance }
+import ./daylight { Millis, dusk, hour, minute, tick }
 import ./flowers { Patch }
 import ./geometry { Angle, Point, turn_between }
 import ./levels { Level }
 import ./pane { Cell, Pane }
 import ./season { Season }
+import ./tracing { Tracing }
 import ./view { show }
 
 pub const up = "\x1b[A"
 pub const down = "\x1b[B"
 pub const right = "\x1b[C"
 pub const left = "\x1b[D"
+pub const escape = "\x1b"
+
+// A distance that the bees fly, and that the aim reaches.
+pub type Flight = Int where 200 <= it <= 2000
+
+pub fn time_at(hours: Int, minutes: Int = 0) -> Millis { (hours - 6) * hour + minutes * minute }
+
+pub fn has_all(screen: Str, texts: [Str]) -> Bool { texts.all(text => screen.contains(text)) }
 
 pub data Game { app: App, session: ui.Session }
 
@@ -62,6 +73,26 @@ pub fn Game.wait_until(edit self, time: Millis) {
   require time < dusk
 
   while @app.season.colony.now < time { @app.tick() }
+}
+
+// Waits for a dance to begin, at this time or later. It's this bee's, or else anyone's.
+pub fn Game.wait_for_dance(edit self, time: Millis, by_bee: Size? = none) -> Tracing {
+  for now in time..dusk by tick {
+    @wait_until(now)
+    for bee in 0..forager_count {
+      dance = @app.season.colony.dance_of(bee) else continue
+      if dance.runs[0].start == now and bee == (by_bee else bee) { return Tracing { bee, dance } }
+    }
+  }
+
+  panic("nobody danced")
+}
+
+// The same, and follows her from her first run.
+pub fn Game.follow_new_dance(edit self, time: Millis, by_bee: Size? = none) -> Dance {
+  dancer = @wait_for_dance(time, by_bee)
+  _ = @press("{dancer.bee + 1}")
+  dancer.dance
 }
 
 // Steers the aim as near to a place as the arrows go, and marks it.

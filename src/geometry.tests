@@ -1,4 +1,4 @@
-type Flight = Int where 100 <= it <= 3000
+type Distance = Int where 100 <= it <= 3000
 type Offset = Int where -3000 <= it <= 3000
 
 test "bearings go clockwise from north" {
@@ -9,7 +9,7 @@ test "bearings go clockwise from north" {
   expect origin.bearing_to(Point { east: -1, north: 2000 }) == 0
 }
 
-test "a place is found again from its bearing and distance" (bearing: Angle, distance: Flight) {
+test "a place is found again from its bearing and distance" (bearing: Angle, distance: Distance) {
   start = Point { east: 700, north: -1200 }
   place = start.toward(bearing, distance)
   expect start.bearing_to(place) == bearing

@@ -1,11 +1,11 @@
 // Reads the map back from the screen.
 import ./flowers { Flower }
-import ./game { Game, down }
+import ./game { Flight, Game, down }
 import ./geometry { Angle, compass_name, origin, turn, turn_between }
 import ./levels { Level }
-import ./notebook { season_over }
 import ./pane { Cell, Pane }
 import ./ruler { Ruler }
+import ./scenes { season_over }
 import ./season { season_among }
 
 // On a terminal this large, a cell is about 50 m wide and 100 m high.
@@ -129,8 +129,6 @@ test "hives that stay put see the bloom move away, by 600 m a day" {
   expect line.map(dot => origin.distance_to(dot)).max() is some(length)
     and (length - 1800).abs() <= within_a_cell
 }
-
-type Flight = Int where 200 <= it <= 2000
 
 test "wherever the hives have gone, dusk's line and words lead to tomorrow's new patches" (
   level: Level,

@@ -1,19 +1,13 @@
 import random
 import ./app { replace_notebook }
 import ./dance { Dance, Visit }
-import ./daylight { clock_text, hour, minute, sun_at }
+import ./daylight { clock_text, sun_at }
 import ./flowers { Patch }
-import ./game { Game, down, right, up }
+import ./game { Game, down, escape, has_all, time_at }
 import ./geometry { turn_between }
 import ./palette
+import ./scenes { aim_at_lime, season_over, three_pages }
 import ./season { season_among }
-
-const escape = "\x1b"
-
-// These turn the aim to 198°, 1.40 km.
-pub const aim_at_lime = "{"d".repeat(13)}{right}w{up.repeat(3)}"
-
-pub fn time_at(hours: Int, minutes: Int = 0) -> Millis { (hours - 6) * hour + minutes * minute }
 
 test "a run is written down as it ends, and not a millisecond sooner, and only once" {
   var player = Game(:meadow, 7)
@@ -62,17 +56,7 @@ test "leaving the season discards the notebook" {
   expect player.app.is_in_menu and player.app.notebook.pages.is_empty()
 }
 
-// The ticket's season, paused at 11:00 with the last of its three pages open.
-pub fn three_pages(size: (Int, Int) = (80, 24)) -> Game {
-  var player = Game(:meadow, 7)
-  player.session.resize(size)
-  _ = player.press("pz1z2z3z4zn")
-  player
-}
-
 fn angles(runs: [Run]) -> List<Int> { runs.map(run => turn_between(0, run.angle)) }
-
-pub fn has_all(screen: Str, texts: [Str]) -> Bool { texts.all(text => screen.contains(text)) }
 
 test "with no pages, the notebook says so until the next key, and changes nothing else" {
   var player = Game(:meadow, 7)
@@ -185,28 +169,13 @@ test "a pin lasts until it's taken out or the day ends, and k does nothing witho
   expect not player.screen().contains("pinned") and angles_behind(player).is_empty()
 }
 
-// Waits for a dance that begins at this time or later, and follows it.
-pub fn follow_new_dance(edit player: Game, time: Millis) {
-  for now in time..daylight.dusk by daylight.tick {
-    player.wait_until(now)
-    for bee in 0..6 {
-      if player.app.season.colony.dance_of(bee)?.runs.first()?.start == now {
-        _ = player.press("{bee + 1}")
-        return
-      }
-    }
-  }
-
-  panic("nobody danced")
-}
-
 test "a page that was seen under cloud never gives the sun" {
   var player = Game(:moor, each(1, 2, 7))
   player.wait_until(time_at(6, 30))
   _ = player.press("\t")
   player.wait_until(time_at(6, 55))
   expect has_all(player.press("nkn"), ["06:55", "runs err by"])
-  follow_new_dance(edit player, time_at(7))
+  _ = player.follow_new_dance(time_at(7))
   player.wait_until(time_at(8, 30))
   _ = player.press(escape)
   player.wait_until(time_at(9, 30))
@@ -216,13 +185,6 @@ test "a page that was seen under cloud never gives the sun" {
   expect page.runs.all(run => time_at(7) <= run.start < time_at(9))
   expect has_all(screen, ["☼ sun 142°", "page 2 of 2", "seen at", clock_text(page.time())])
   expect angles_behind(player).size == 1 and screen.count("°") == 2  // The other is the aim's.
-}
-
-// The same season when it's over, with the lime marked from page 3 and the hives moved there.
-pub fn season_over(size: (Int, Int) = (80, 24)) -> Game {
-  var player = three_pages(size)
-  _ = player.press("k[k]{aim_at_lime} ey{down}\rey")
-  player
 }
 
 // Whether each of the three pages says "marked". This leaves the last one open.
@@ -260,7 +222,7 @@ test "a marker belongs to the page of the dance in close-up, and others are plai
 test "a marker for buckwheat, which is nearly white, differs from a plain one by its shape" {
   buckwheat = Patch { flower: :buckwheat, place: Point { east: 1000, north: 0 }, first_day: 1 }
   var player = Game.playing(season_among(:moor, [buckwheat]))
-  follow_new_dance(edit player, 0)
+  _ = player.follow_new_dance(0)
   _ = player.press("z {escape}")
   expect player.press("ww ").contains("▲ 2 left")
   expect player.map_without_caption().symbols(['▲', '△'])
@@ -300,7 +262,7 @@ test "once the season is over, each page gives the truth, in place of the report
 test "looking back goes through every day, from that day's hives" {
   var player = three_pages()
   _ = player.press("{aim_at_lime} ey{down}\r")
-  follow_new_dance(edit player, 0)
+  _ = player.follow_new_dance(0)
   _ = player.press("zn  w ")
 
   // The last dusk closes the page that was open.

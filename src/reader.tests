@@ -2,7 +2,7 @@
 import ./dance { Run }
 import ./daylight { clock_text, sun_at }
 import ./flowers { Day }
-import ./game { Game, down }
+import ./game { Game, down, escape }
 import ./geometry { Angle, turn }
 import ./levels { Level }
 import ./season { Season }
@@ -76,7 +76,7 @@ fn take_step(edit player: Game, edit model: Model, step: Step) {
       model.watch(daylight.hour / daylight.tick)
     }
     :escape => {
-      _ = player.press("\x1b")
+      _ = player.press(escape)
       model.following = none
     }
     :notebook => {

@@ -1,5 +1,5 @@
 import ./flowers { Patch }
-import ./game { Game, down, right, up }
+import ./game { Flight, Game, down, right, up }
 import ./geometry { Angle, origin }
 import ./levels { Level }
 import ./season { season_among }
@@ -97,8 +97,6 @@ test "the moves tell a close miss from grass" {
   expect lines[1..3] == ["× nothing, but flowers are close 0", "× nothing but grass 0"]
   expect lines.last_items(2) == ["close miss, 1.70 km east 0 jars", "grass, 0.20 km north 0 jars"]
 }
-
-type Flight = Int where 200 <= it <= 2000
 
 test "each move is named for what the report says of its marker, and fits on its line" (
   level: Level,

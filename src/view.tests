@@ -1,4 +1,4 @@
-import ./game { Game, down, left, right, up }
+import ./game { Game, down, escape, left, right, up }
 import ./geometry { Point, turn, turn_between }
 import ./levels { Level }
 
@@ -51,7 +51,7 @@ test "following a dancer times the runs that are seen, and keeps them after she 
   expect 0 < seen.size < tracing.dance.runs.size
   expect screen.contains("{sun_at(seen[0].start)}-{sun_at(seen[seen.size - 1].start)}°")
   expect screen.contains("{(F64(seen[0].duration) / 1000.0).to_fixed(1)} ")
-  expect game.press("\x1b").contains("runs err by up to 8° and 8%")
+  expect game.press(escape).contains("runs err by up to 8° and 8%")
 }
 
 const no_hurry = "Her chalk keeps in the notebook until dusk. Tab finds a dancer."
@@ -113,7 +113,7 @@ test "the advice says that her chalk keeps just when she has left some, and it d
   expect (game.advice() == no_hurry) == has_left_chalk
   if not has_left_chalk { return }
 
-  _ = game.press("\x1b")
+  _ = game.press(escape)
   game.wait_until(daylight.dusk - tick)
   _ = game.press("n")
   expect game.app.chalk() == chalk
@@ -244,7 +244,7 @@ test "the clock stops for help and for questions" {
     var game = Game()
     expect game.press(key).contains(title)
     _ = game.watch(1s)
-    expect not game.press("\x1b").contains(title) and game.app.season.colony.now == 0
+    expect not game.press(escape).contains(title) and game.app.season.colony.now == 0
   }
 }
 

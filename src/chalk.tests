@@ -1,6 +1,7 @@
 // Reads back the sun that the map shows beside the chalk.
 import ./game { Game, escape, has_all, right, time_at }
 import ./geometry { origin, turn_between }
+import ./notebook_model { Model, Step, play_beside_model }
 import ./palette
 import ./ruler { Ruler }
 import ./scenes { aim_at_lime, three_pages }
@@ -188,4 +189,36 @@ test "perfect runs, turned from the map's sun, point to their patch, however old
       expect turn_between(bearing, turn(origin.bearing_to(sun), perfect)).abs() <= 2
     }
   }
+}
+
+// The map has the sun of the page that's open or in close-up, or else the present one, if it
+// showed.
+fn expect_map_sun(player: Game, model: Model) {
+  name = player.app.open_page.map(open => model.names()[open]) else model.following
+  runs = name.map(dance => model.runs_of(dance)) else []
+  time = if runs.is_empty() {
+    model.season.colony.now
+  } else {
+    runs.sum(run => run.start) / runs.size
+  }
+
+  showed = model.season.level() != :moor or [6, 9, 12, 15].has(daylight.hour_of(time))
+
+  map = player.map().text()
+  expect map.count("☼") == if showed { 1 } else { 0 }
+  if showed and not runs.is_empty() {
+    expect map.contains("page's sun {sun_at(time)}°")
+  } else {
+    expect not map.contains("page's sun")
+  }
+}
+
+test "however I play, the map has the sun of what I watched" (
+  level: Level,
+  seed: u64,
+  steps: List<Step>,
+) {
+  play_beside_model(level, seed, steps, (player, model) => {
+    if model.season.phase is :daytime { expect_map_sun(player, model) }
+  })
 }

@@ -4,7 +4,9 @@ import ./dance { Dance, Visit }
 import ./daylight { clock_text, sun_at }
 import ./flowers { Patch }
 import ./game { Game, down, escape, has_all, time_at }
-import ./geometry { turn_between }
+import ./geometry { turn, turn_between }
+import ./levels { Level }
+import ./notebook_model { Model, Step, play_beside_model }
 import ./palette
 import ./scenes { aim_at_lime, season_over, three_pages }
 import ./season { season_among }
@@ -313,4 +315,42 @@ test "a day has any number of pages, and all of them can be pinned" {
   expect count > 40 and player.press("n").contains("page {count} of {count}")
   expect has_all(player.press("k[".repeat(count)), ["page 1 of {count}", "pinned"])
   expect angles_behind(player).size == count - 1
+}
+
+// The compass bearing and the distance that each run gives, under this sun or else its own.
+fn places(runs: [Run], sun: Angle? = none) -> List<(Angle, Size)> {
+  runs.map(run => (turn(sun else sun_at(run.start), run.angle), run.duration))
+}
+
+fn expect_open_page(player: Game, model: Model, open: Size) {
+  names = model.names()
+  runs = model.runs_of(names[open])
+  time = runs.sum(run => run.start) / runs.size
+  sheet = player.app.sheet() else panic("a page is open")
+  expect names[open].day == model.season.day() and sheet.chalk.runs == runs
+
+  others = player.app.pinned_pages.filter(index => index != open)
+  expect others.all(index => names[index].day == model.season.day())
+  expect sheet.behind.map(chalk => places(chalk.runs, sun_at(time)))
+    == others.map(index => places(model.runs_of(names[index])))
+
+  // The sun is given only if it showed as every run began.
+  comb = player.comb().text()
+  if runs.all(run => model.season.level().shows_sun(run.start)) {
+    expect comb.contains("sun was")
+  } else {
+    expect not comb.contains("°") and comb.contains(clock_text(time))
+  }
+}
+
+test "the notebook has what I watched, and pinned runs point where they did" (
+  level: Level,
+  seed: u64,
+  steps: List<Step>,
+) {
+  play_beside_model(level, seed, steps, (player, model) => {
+    expect player.app.notebook.pages.map(page => (page.day(), page.chalk().bee, page.chalk().runs))
+      == model.names().map(name => (name.day, name.bee, model.runs_of(name)))
+    if player.app.open_page is some(open) { expect_open_page(player, model, open) }
+  })
 }

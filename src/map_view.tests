@@ -56,27 +56,6 @@ test "the compass has north at the top, and rings at 1 and 2 km" {
   expect radii.any(radius => radius < 1500)
 }
 
-test "the map's sun and its beam turn 15 degrees an hour, every day, unless clouds hide them" {
-  level = each(Level.all)
-  var player = game_on(level)
-  for _ in 1..=level.days {
-    for hours in 0..12 {
-      map = Ruler.on_map(player)
-      (sun, beam) = (map.places(glyph => glyph.char == '☼'), map.dots(palette.gold))
-      if level == :moor and hours % 3 != 0 {
-        expect sun.is_empty() and beam.is_empty() and player.screen().contains("sun hidden")
-      } else {
-        expect map.lie_toward(sun, 90 + 15 * hours) and map.lie_toward(beam, 90 + 15 * hours)
-        expect player.screen().contains("sun {90 + 15 * hours}°")
-      }
-
-      _ = player.press("z")
-    }
-
-    _ = player.press("\r")
-  }
-}
-
 test "the aim and the markers are drawn where they are, before and after a move" {
   level = each(Level.all)
   var player = game_on(level)

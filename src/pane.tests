@@ -126,3 +126,8 @@ pub fn Pane.words(self) -> List<Word> {
 
   words
 }
+
+// The words on one row, with a space between them.
+pub fn Pane.words_on(self, row: Int) -> Text {
+  @words().filter(word => word.cell.row == row).map(word => word.text).join(" ")
+}

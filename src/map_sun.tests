@@ -1,23 +1,29 @@
-// Reads back the sun that the map shows beside the chalk.
+// The sun that the day's map shows, which is the present one or a page's.
+import ./chart { Chart, ExtraColumns, ExtraRows, chalk_at, charts_of_season }
+import ./daylight { Millis, dusk, minute, sun_at }
+import ./flowers { Flower }
 import ./game { Game, escape, has_all, right, time_at }
-import ./geometry { origin, turn_between }
+import ./geometry { Angle, Point, origin, turn, turn_between }
+import ./levels { Level }
 import ./notebook_model { Model, Step, play_beside_model }
 import ./palette
 import ./ruler { Ruler }
-import ./scenes { aim_at_lime, three_pages }
+import ./scenes { aim_at_lime, borage_at_the_sun, clover_at_the_sun, second_day, three_pages }
+import ./season { season_among }
 
 // On a terminal this large, a cell at the map's rim takes up about a degree.
 const large = (320, 84)
 
-// Whether the map has one ☼ and one beam, at this bearing, or else has neither.
+// Whether the map has one ☼ and one beam, at this bearing, or else has neither. The ☼ has to be in
+// just its cell on the player's terminal, and is measured with its beam on the large one.
 fn has_sun(player: Game, bearing: Angle?) -> Bool {
-  map = Ruler.on_map(player.resized(large))
+  (chart, map) = (Chart.on_screen(player), Ruler.on_map(player.resized(large)))
   (suns, beam) = (map.places(glyph => glyph.char == '☼'), map.dots(palette.gold))
-  wanted = bearing else return suns.is_empty() and beam.is_empty()
-  suns.size == 1
-    and turn_between(wanted, origin.bearing_to(suns[0])).abs() <= 1
+  wanted = bearing else return chart.pane.count('☼') == 0 and suns.is_empty() and beam.is_empty()
+  chart.pane.cells_with('☼') == [chart.rim(wanted)]
+    and suns.size == 1
+    and turn_between(wanted, map.hives.bearing_to(suns[0])).abs() <= 1
     and map.lie_toward(beam, wanted)
-    and player.map().count('☼') == 1
 }
 
 fn has_pages_sun(player: Game, bearing: Angle) -> Bool {
@@ -26,6 +32,26 @@ fn has_pages_sun(player: Game, bearing: Angle) -> Bool {
 
 fn has_unnamed_sun(player: Game, bearing: Angle?) -> Bool {
   has_sun(player, bearing) and not player.screen().contains("page's sun")
+}
+
+test "the map's sun and its beam turn 15 degrees an hour, every day, unless clouds hide them" {
+  level = each(Level.all)
+  var player = Game(level)
+  player.session.resize((200, 56))
+  for _ in 1..=level.days {
+    for hours in 0..12 {
+      sun = 90 + 15 * hours
+      if level == :moor and hours % 3 != 0 {
+        expect has_sun(player, none) and player.screen().contains("sun hidden")
+      } else {
+        expect has_sun(player, sun) and player.screen().contains("sun {sun}°")
+      }
+
+      _ = player.press("z")
+    }
+
+    _ = player.press("\r")
+  }
 }
 
 test "in a close-up with no chalk, the map has the present sun" {
@@ -122,7 +148,7 @@ fn following_long_dance(time: Millis) -> Game {
 
 test "as the clouds come or go during a dance, its sun is on the map just when that sun showed" {
   edge = time_at(each(9, 10))
-  var player = following_long_dance(edge - 20 * daylight.minute)
+  var player = following_long_dance(edge - 20 * minute)
   runs = player.app.tracing?.dance.runs else panic("she's dancing")
 
   // The runs that straddle the edge have their average on one side of it, and then on the other.
@@ -146,6 +172,76 @@ test "dusk's map and the last map have no sun" {
   for keys in ["ey", "\rz\tzey", "n"] {
     screen = player.press(keys)
     expect not player.map().text().contains("☼") and not screen.contains("page's sun")
+  }
+}
+
+test "a name doesn't hide a page's sun" {
+  player = clover_at_the_sun()
+  expect player.screen().contains("page's sun 153°") and has_sun(player, 153)
+}
+
+fn lavender_at_the_sun() -> Game {
+  var player = second_day(:meadow, 16, [(48, 1500), (336, 1650), (129, 1600)], "borage")
+  _ = player.press("z")
+  player
+}
+
+fn place_of(player: Game, flower: Flower) -> Point {
+  patch = player.patches().first_where(patch => patch.flower == flower) else panic("it grows here")
+  patch.place
+}
+
+test "a name doesn't hide the present sun, and the sun doesn't hide the find beside it" {
+  player = lavender_at_the_sun()
+  expect player.screen().contains("07:00") and has_sun(player, 105)
+  map = Chart.on_screen(player)
+  expect map.pane.at(map.cell_of(place_of(player, :lavender))) == '✿'
+}
+
+test "a find doesn't hide either sun" {
+  var player = borage_at_the_sun()
+  expect has_sun(player, 195)
+  expect player.press("3z").contains("page's sun 197°") and has_sun(player, 197)
+}
+
+test "a compass label is whole or left out as the sun passes it" {
+  var player = Game(:meadow, 7)
+  for (hours, minutes, sun, labels) in [
+    (9, 32, 143, "210 150"),
+    (9, 44, 146, "210"),
+    (10, 12, 153, "210"),
+    (11, 0, 165, "210 150"),
+  ] {
+    player.wait_until(time_at(hours, minutes))
+    expect has_sun(player, sun) and player.map().words_on(17) == labels
+  }
+}
+
+fn expect_sun_hives_and_markers(map: Chart) {
+  expect map.pane.cells_with('☼')
+    == if map.sun() is some(bearing) { [map.rim(bearing)] } else { [] }
+  expect map.pane.cells_with('⌂') == [map.cell_of(map.season.hives())]
+  for (cell, symbol) in map.symbols() {
+    if symbol == '△' { expect map.pane.at(cell) == '△' }
+  }
+}
+
+test "the map has just the sun that it should, and the hives and today's markers show too" (
+  level: Level,
+  seed: u64,
+  extra: (ExtraColumns, ExtraRows),
+) {
+  for map in charts_of_season(level, seed, extra) { expect_sun_hives_and_markers(map) }
+}
+
+test "at every bearing and on any terminal, the sun clears its words and the farthest markers" {
+  extra = each((0, 0), (1, 1), (2, 1), (3, 2), (4, 2), (960, 0), (0, 476), (260, 136))
+  var season = season_among(:orchard, [])
+  for time in 0..dusk by if extra.0 + extra.1 < 10 { 4 * minute } else { 60 * minute } {
+    for degrees in [-6, -2, 2, 6] { _ = season.mark(origin.toward(sun_at(time) + degrees, 2000)) }
+
+    expect_sun_hives_and_markers(Chart.by_day(season, chalk_at(time), extra))
+    while season.take_back_marker() {}
   }
 }
 

@@ -1,11 +1,13 @@
-// Reads the map back from the screen.
+// Reads the map back from the screen. Its sun is in map_sun.tests, and its words in
+// map_words.tests.
+import ./chart { Chart, ExtraColumns, ExtraRows, charts_of_season }
 import ./flowers { Flower }
 import ./game { Flight, Game, down }
 import ./geometry { Angle, compass_name, origin, turn, turn_between }
 import ./levels { Level }
-import ./pane { Cell, Pane }
+import ./pane { Cell }
 import ./ruler { Ruler }
-import ./scenes { season_over }
+import ./scenes { season_over, second_day }
 import ./season { season_among }
 
 // On a terminal this large, a cell is about 50 m wide and 100 m high.
@@ -140,6 +142,63 @@ test "wherever the hives have gone, dusk's line and words lead to tomorrow's new
   }
 }
 
+test "dusk shows the new flowers' spot where a name would be, whichever move is picked out" {
+  var player =
+    second_day(:orchard, 260, [(258, 1700), (15, 1750), (303, 1750), (78, 1700)], "borage, 1.75 km")
+  player.mark_all([(162, 1300), (249, 1050)])
+  expect player.press("ey").contains("1.01 km south-west")
+  for _ in 0..4 {
+    map = Chart.on_screen(player)
+    expect map.pane.at(map.cell_of(map.season.hives().toward(237, 1010))) == '◇'
+    expect map.pane.cells_with('◇').size == 2  // One is in the legend.
+    expect map.pane.cells_with('✿').size == 5
+    expect player.press(down).contains("···◇ toward new flowers")
+  }
+}
+
+fn expect_new_flowers(map: Chart) {
+  in_legend = Cell { column: 4, row: map.pane.rows - 1 }
+  drawn = map.pane.cells_with('◇').filter(cell => cell != in_legend)
+  expect drawn.size == 1
+
+  // It's in a free cell, and every cell that's nearer to the spot is taken.
+  taken = [map.cell_of(map.season.hives())] + map.symbols().map(((cell, _)) => cell)
+  spot = map.cell_of(map.season.next_bloom())
+  expect not taken.has(drawn[0])
+  for glyph in map.pane.glyphs {
+    if spot.distance_to(glyph.cell) < spot.distance_to(drawn[0]) { expect taken.has(glyph.cell) }
+  }
+}
+
+test "every dusk's map has one mark for the new flowers, in the free cell nearest to their spot" (
+  level: Level,
+  seed: u64,
+  extra: (ExtraColumns, ExtraRows),
+) {
+  for map in charts_of_season(level, seed, extra) {
+    if map.is_at_dusk() {
+      expect_new_flowers(map)
+    } else {
+      expect map.pane.cells_with('◇').is_empty()
+    }
+  }
+}
+
+test "the new flowers' mark gets past the hives, a find and a row of misses" {
+  extra = each((0, 0), (1920, 0), (0, 476), (520, 136))
+  spot = Point { east: 0, north: 1200 }
+  var season = season_among(:orchard, [Patch { flower: :clover, place: spot, first_day: 1 }])
+  for east in [0, -140, 140, 280] { _ = season.mark(Point { ..spot, east }) }
+  season.end_day()
+
+  // The hives stay beside the spot, or move onto it.
+  season.start_next_day(each(none, season.todays_markers().first()))
+  for east in [-140, 140, -280, 280] { _ = season.mark(Point { ..spot, east }) }
+  season.end_day()
+  expect season.next_bloom() == spot
+  expect_new_flowers(Chart.at_dusk(season, spot, extra))
+}
+
 test "the last map has the found and the missed patches on the right sides of the route" {
   var player = game_on(:meadow)
   _ = player.press("dddddd ey{down}\rey")
@@ -156,16 +215,6 @@ test "the last map has the found and the missed patches on the right sides of th
     // One is in the legend.
     expect drawn.size == 2 and drawn[0].distance_to(place) <= within_a_cell
   }
-}
-
-test "a find isn't hidden by its neighbor's name" {
-  var player = Game(:meadow, 176)
-  for patch in player.patches()[..4].filter(patch => patch.flower is :borage | :lavender) {
-    player.mark(patch.place)
-  }
-
-  expect player.press("ey").count("+10") == 2
-  expect player.map_without_caption().count('✿') == 2
 }
 
 test "a patch that opens where a marker once missed isn't drawn as a miss" {
@@ -213,38 +262,6 @@ test "the smallest map shows every patch that it should, however crowded it is" 
   }
 
   expect player.map_without_caption().count('○') == 2 - found
-}
-
-// Finds primroses at these places, on the smallest terminal.
-fn finding_primroses(places: [Point], keys: Str) -> Game {
-  var played =
-    season_among(:moor, places.map(place => Patch { flower: :primrose, place, first_day: 1 }))
-  for place in places { _ = played.mark(place) }
-  var player = Game.playing(played)
-  _ = player.press(keys)
-  player
-}
-
-// The compass's labels have no small letters.
-fn names_on(map: Pane) -> List<Text> {
-  map.words().map(word => word.text).filter(text => text != text.upper_ascii())
-}
-
-test "a name that would touch another is moved, or else left out" {
-  keys = each("e", "e\r")
-  row = [at(-500, 1200), at(500, 1200), at(0, 1200), at(100, -1200)]
-  map = finding_primroses(row, keys).map_without_caption()
-  expect names_on(map) == ["primrose", "primrose", "primrose"]
-}
-
-type Offset = Int where -900 <= it <= 900
-
-test "names never run together, however crowded the map is" (offsets: [(Offset, Offset); 4]) {
-  places = offsets.map(((east, north)) => at(east, 1000 + north / 2))
-  for keys in ["e", "e\r"] {
-    words = names_on(finding_primroses(places, keys).map_without_caption())
-    expect not words.is_empty() and words.all(word => word == "primrose")
-  }
 }
 
 // Marks an opening patch exactly each day, and moves there on the days that are given.

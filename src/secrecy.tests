@@ -64,6 +64,18 @@ test "taking away the patches that I never find changes nothing that I see" (
   expect sights(edit emptied, patches, choice) == seen
 }
 
+test "the map gives nothing away while the bees dance" (level: Level, seed: u64) {
+  var game = Game(level, seed), other = Game(level, 0)
+  for keys in ["", "z", "1 z", "dd 2zz"] {
+    _ = game.press(keys)
+    _ = other.press(keys)
+
+    // A marker's shape says only whether I had seen a run of the dance in close-up.
+    maps = [game, other].map(player => player.without_chalk().map().text().replace("△", "▲"))
+    expect maps[0] == maps[1]
+  }
+}
+
 // Whether the ☼ has rubbed out the dots beside it here, or a compass label has given way to it.
 fn is_cleared_by_sun(glyphs: [Glyph], other: [Glyph], index: Size) -> Bool {
   sun = glyphs.find_where(glyph => glyph.char == '☼') else return false

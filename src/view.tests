@@ -149,18 +149,6 @@ test "after a move, the aim is measured from where the hives are now" {
   expect game.app.season.todays_markers()[0].place == Point { east: 1000, north: 1250 }
 }
 
-test "the map gives nothing away while the bees dance" (level: Level, seed: u64) {
-  var game = Game(level, seed), other = Game(level, 0)
-  for keys in ["", "z", "1 z", "dd 2zz"] {
-    _ = game.press(keys)
-    _ = other.press(keys)
-
-    // A marker's shape says only whether I had seen a run of the dance in close-up.
-    maps = [game, other].map(player => player.without_chalk().map().text().replace("△", "▲"))
-    expect maps[0] == maps[1]
-  }
-}
-
 test "dusk shows what the markers found, and the hives move to the one that's chosen" {
   var game = Game()
   patch = game.patches()[2]

@@ -2,9 +2,11 @@
 import ./chart { Chart, ExtraColumns, ExtraRows, chalk_at, charts_of_season }
 import ./daylight { hour }
 import ./flowers { Flower, Patch }
+import ./game { Game }
 import ./geometry { Point }
 import ./levels { Level }
-import ./pane { Cell, Word }
+import ./pane { Cell, Pane, Word }
+import ./scenes { borage_at_the_sun, clover_at_the_sun, second_day }
 import ./season { season_among }
 
 fn Word.cells(self) -> List<Cell> {
@@ -120,5 +122,76 @@ test "the same goes for a find and a miss anywhere around the map's edges" {
       season.end_day()
       expect_whole_words(Chart.at_dusk(season, season.hives(), extra))
     }
+  }
+}
+
+test "a name leaves no piece of a compass label, and the names that had room stay where they were" {
+  player = clover_at_the_sun()
+  expect player.map().words_on(17) == "210"
+  words = player.map().words()
+  for (text, column, row) in [("borage", 4, 7), ("poppy", 25, 7), ("borage", 17, 10)] {
+    expect words.has(Word { text, cell: Cell { column, row } })
+  }
+
+  expect words.any(word => word.text == "clover")
+}
+
+test "a name slides in from the map's edge" {
+  player = borage_at_the_sun()
+  expect player.map().words_on(19) == "mustard borage"
+}
+
+test "a name keeps off dusk's legend" {
+  var player =
+    second_day(:orchard, 237, [(177, 1700), (6, 1650), (129, 1400), (327, 1650)], "mustard, 1.65")
+  player.mark_all([(159, 1300), (111, 1350), (255, 1350)])
+  expect player.press("ey").contains(" ···◇ toward new flowers")
+}
+
+test "a find isn't hidden by its neighbor's name" {
+  var player = Game(:meadow, 176)
+  for patch in player.patches()[..4].filter(patch => patch.flower is :borage | :lavender) {
+    player.mark(patch.place)
+  }
+
+  expect player.press("ey").count("+10") == 2
+  expect player.map_without_caption().count('✿') == 2
+}
+
+// Finds primroses at these places, on the smallest terminal.
+fn finding_primroses(places: [(Int, Int)], keys: Str) -> Game {
+  patches = places.map(((east, north)) => Patch {
+    flower: :primrose,
+    place: Point { east, north },
+    first_day: 1,
+  })
+
+  var played = season_among(:moor, patches)
+  for patch in patches { _ = played.mark(patch.place) }
+  var player = Game.playing(played)
+  _ = player.press(keys)
+  player
+}
+
+// The compass's labels have no small letters.
+fn names_on(map: Pane) -> List<Text> {
+  map.words().map(word => word.text).filter(text => text != text.upper_ascii())
+}
+
+test "a name that would touch another is moved, or else left out" {
+  keys = each("e", "e\r")
+  row = [(-500, 1200), (500, 1200), (0, 1200), (100, -1200)]
+  map = finding_primroses(row, keys).map_without_caption()
+  expect names_on(map) == ["primrose", "primrose", "primrose"]
+}
+
+type Offset = Int where -900 <= it <= 900
+
+// A real country keeps its patches apart, so the random seasons above are never this crowded.
+test "names never run together, however crowded the map is" (offsets: [(Offset, Offset); 4]) {
+  places: List<(Int, Int)> = offsets.map(((east, north)) => (east, 1000 + north / 2))
+  for keys in ["e", "e\r"] {
+    words = names_on(finding_primroses(places, keys).map_without_caption())
+    expect not words.is_empty() and words.all(word => word == "primrose")
   }
 }

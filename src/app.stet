@@ -3,13 +3,13 @@ import ./aim { Aim }
 import ./chalk { Chalk, Sheet, point_alike, sun_for_map }
 import ./colony { forager_count, is_real }
 import ./dance { Run }
+import ./dancer { Dancer }
 import ./daylight { hour, sun_at }
 import ./geometry { Point }
 import ./levels { Level }
 import ./markers { Marker, Source }
 import ./notebook { Notebook, Page }
 import ./season { Season }
-import ./tracing { Tracing }
 
 // The clock stops while one of these is open.
 pub type Popup = help | ending_day | giving_up
@@ -24,7 +24,7 @@ pub type App {
   pub readonly best_honey: Map<Level, Int> = Map(),
   pub popup: Popup? = none,
   pub readonly is_paused: Bool = false,
-  pub readonly tracing: Tracing? = none,
+  pub readonly followed: Dancer? = none,
   pub readonly notebook: Notebook = Notebook.new(),
   // These count through all of the season's pages.
   pub readonly open_page: Size? = none,
@@ -56,24 +56,24 @@ pub type App {
         })
   }
   // The chalk is always of one of today's dances, so it points from where the hives are now.
-  claim if not @is_in_menu and @tracing is some(chalk) {
+  claim if not @is_in_menu and @followed is some(chalk) {
     is_real(:dancing(chalk.dance), @season.colony.around, @season.colony.now)
   }
   // The notebook gains just the runs that end while their dance is being followed, and loses none.
   claim every method except [start_season, leave_season] {
-    @is_in_menu or every tracing: Tracing {
+    @is_in_menu or every dancer: Dancer {
       every run: Run {
-        @notebook.has_run(tracing, run)
-          == ((old @notebook).has_run(tracing, run)
-            or (old @tracing == tracing
-              and tracing.dance.runs.has(run)
+        @notebook.has_run(dancer, run)
+          == ((old @notebook).has_run(dancer, run)
+            or (old @followed == dancer
+              and dancer.dance.runs.has(run)
               and old @season.colony.now < run.start + run.duration <= @season.colony.now))
       }
     }
   }
   // Nobody is followed while a page is open. That page is today's, until the season is over.
   claim if not @is_in_menu and @open_page is some(index) {
-    @tracing is none
+    @followed is none
       and index < @notebook.pages.size
       and (@season.phase == :over
         or (@season.phase == :daytime and @notebook.pages[index].day() == @season.day()))
@@ -130,7 +130,7 @@ pub fn App.leave_season(edit self) {
 }
 
 fn App.reset_tools(edit self) {
-  (@popup, @is_paused, @tracing, @aim, @choice) = (none, false, none, Aim {}, 0)
+  (@popup, @is_paused, @followed, @aim, @choice) = (none, false, none, Aim {}, 0)
   @put_notebook_away()
 }
 
@@ -155,7 +155,7 @@ pub fn App.wait_an_hour(edit self) { @pass_time(hour / daylight.tick) }
 fn App.pass_time(edit self, ticks: Size) {
   before = @season.colony.now
   @season.wait(ticks)
-  if @tracing is some(tracing) { @notebook.record(tracing, before, @season.colony.now) }
+  if @followed is some(dancer) { @notebook.record(dancer, before, @season.colony.now) }
   if @season.phase is not :daytime {
     (@open_page, @pinned_pages, @was_refused_page) = (none, [], false)
   }
@@ -164,12 +164,12 @@ fn App.pass_time(edit self, ticks: Size) {
 // Does nothing if that bee isn't dancing.
 pub fn App.follow(edit self, bee: Size) {
   dance = @season.colony.dance_of(bee) else return
-  (@tracing, @open_page) = (Tracing { bee, dance }, none)
+  (@followed, @open_page) = (Dancer { bee, dance }, none)
 }
 
 // Follows the next dancer by number.
 pub fn App.follow_next(edit self) {
-  first = if @tracing is some(current) { current.bee + 1 } else { 0 }
+  first = if @followed is some(current) { current.bee + 1 } else { 0 }
   for step in 0..forager_count {
     bee = (first + step) % forager_count
     if @season.colony.dance_of(bee) is not none { return @follow(bee) }
@@ -177,7 +177,7 @@ pub fn App.follow_next(edit self) {
 }
 
 // Goes back to the whole comb.
-pub fn App.step_back(edit self) { (@tracing, @open_page) = (none, none) }
+pub fn App.step_back(edit self) { (@followed, @open_page) = (none, none) }
 
 // By day, an earlier day's pages are shut away, since the hives may have moved.
 fn App.can_read(self, page: Page) -> Bool {
@@ -195,7 +195,7 @@ pub fn App.toggle_notebook(edit self) {
   if @open_page is not none { return @step_back() }
 
   if @notebook.pages.find_last_where(page => @can_read(page)) is some(newest) {
-    (@tracing, @open_page) = (none, if @season.phase is :over { 0 } else { newest })
+    (@followed, @open_page) = (none, if @season.phase is :over { 0 } else { newest })
   } else {
     @was_refused_page = true
   }
@@ -269,32 +269,32 @@ spec fn App.map_sun(self) -> Int? { sun_for_map(@chalk(), @season.level(), @seas
 pub fn App.chalk(self) -> Chalk? {
   claim if @open_page is some(open) {
     result?.runs == @notebook.pages[open].chalk().runs
-  } else if @tracing is some(tracing) {
+  } else if @followed is some(dancer) {
     result is some(chalk)
-      and every run: Run { chalk.runs.has(run) == @notebook.has_run(tracing, run) }
+      and every run: Run { chalk.runs.has(run) == @notebook.has_run(dancer, run) }
   } else {
     result is none
   }
 
   if @open_page is some(index) { return @notebook.pages[index].chalk() }
-  @notebook.chalk_of(try @tracing)
+  @notebook.chalk_of(try @followed)
 }
 
 // A marker belongs to the page that's open, or whose dance is in close-up.
 fn App.marker_source(self) -> Source? {
   claim if @open_page is some(open) {
     result?.page == open
-  } else if @tracing is some(tracing) {
+  } else if @followed is some(dancer) {
     if result is some(source) {
-      @notebook.pages[source.page].is_of(tracing)
+      @notebook.pages[source.page].is_of(dancer)
     } else {
-      every page in @notebook.pages { not page.is_of(tracing) }
+      every page in @notebook.pages { not page.is_of(dancer) }
     }
   } else {
     result is none
   }
 
-  page = try (@open_page else @notebook.page_of(try @tracing))
+  page = try (@open_page else @notebook.page_of(try @followed))
   Source { page, pollen: @notebook.pages[page].chalk().pollen }
 }
 

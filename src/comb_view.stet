@@ -3,12 +3,12 @@ import extra/tui { Style }
 import ./chalk { Chalk, Sheet }
 import ./colony { Colony, forager_count }
 import ./comb_art
+import ./dancer { Dancer }
 import ./daylight { Millis, clock_text }
 import ./flowers { Flower }
 import ./levels { Level }
 import ./palette { caption, faint, sunlit }
 import ./sketch { Ink, Sketch, Spot }
-import ./tracing { Tracing }
 
 // The dial's radius, in milliseconds of waggling. No run is longer.
 pub const dial_span = 2400
@@ -49,7 +49,7 @@ fn tag_style(flower: Flower) -> Style {
 }
 
 // One dancer, seen close up behind a dial. Each run that she finishes is left in chalk.
-pub fn draw_close_up(edit sketch: Sketch, tracing: Tracing, chalk: Chalk, now: Millis) {
+pub fn draw_close_up(edit sketch: Sketch, dancer: Dancer, chalk: Chalk, now: Millis) {
   (center, radius) = (sketch.center(), sketch.radius())
   speed = radius / F64(dial_span)
   comb_art.draw_wax(edit sketch, radius * 0.26)
@@ -57,11 +57,11 @@ pub fn draw_close_up(edit sketch: Sketch, tracing: Tracing, chalk: Chalk, now: M
   sketch.darken(center, radius)
   draw_dial(edit sketch, speed)
   draw_chalk(edit sketch, chalk, fresh_chalk, speed)
-  draw_notes(edit sketch, chalk, tracing.dance.level)
+  draw_notes(edit sketch, chalk, dancer.dance.level)
 
-  runs = tracing.dance.runs
-  if tracing.is_dancing(now) {
-    pose = comb_art.dancer_pose(tracing.dance, now, center, speed)
+  runs = dancer.dance.runs
+  if dancer.is_dancing(now) {
+    pose = comb_art.dancer_pose(dancer.dance, now, center, speed)
     comb_art.draw_dancer(edit sketch, pose, radius * 0.44)
     write_right(edit sketch, 0, "run {runs.count(run => run.start <= now)} of {runs.size}")
   } else {

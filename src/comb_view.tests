@@ -132,17 +132,17 @@ test "a patch can be found from nothing but the screen, at any hour" {
   expect player.app.season.markers.has_found(dance.visit.patch)
 }
 
-test "a run is traced if it ends while she's being followed, and not before it ends" {
+test "a run is chalked if it ends while she's being followed, and not before it ends" {
   var player = game_on(:valley, (80, 24))
   runs = player.wait_for_dance(0, by_bee: 0).dance.runs
   player.wait_until(runs[1].start + 500)
   _ = player.press("1")
-  tracing = player.app.tracing else panic("she's dancing")
+  dancer = player.app.followed else panic("she's dancing")
   player.wait_until(runs[1].end() - daylight.tick)
   expect player.app.notebook.pages.is_empty()
   player.wait_until(runs[1].end())
   expect player.app.chalk()?.runs == runs[1..2]
-  player.wait_until(tracing.dance.end)
+  player.wait_until(dancer.dance.end)
   expect player.app.chalk()?.runs == runs[1..]
 }
 

@@ -5,13 +5,13 @@ import extra/tui
 import ./app { App, app_playing }
 import ./colony { forager_count }
 import ./dance { Dance }
+import ./dancer { Dancer }
 import ./daylight { Millis, dusk, hour, minute, tick }
 import ./flowers { Patch }
 import ./geometry { Angle, Point, turn_between }
 import ./levels { Level }
 import ./pane { Cell, Pane }
 import ./season { Season }
-import ./tracing { Tracing }
 import ./view { show }
 
 pub const up = "\x1b[A"
@@ -76,12 +76,12 @@ pub fn Game.wait_until(edit self, time: Millis) {
 }
 
 // Waits for a dance to begin, at this time or later. It's this bee's, or else anyone's.
-pub fn Game.wait_for_dance(edit self, time: Millis, by_bee: Size? = none) -> Tracing {
+pub fn Game.wait_for_dance(edit self, time: Millis, by_bee: Size? = none) -> Dancer {
   for now in time..dusk by tick {
     @wait_until(now)
     for bee in 0..forager_count {
       dance = @app.season.colony.dance_of(bee) else continue
-      if dance.runs[0].start == now and bee == (by_bee else bee) { return Tracing { bee, dance } }
+      if dance.runs[0].start == now and bee == (by_bee else bee) { return Dancer { bee, dance } }
     }
   }
 

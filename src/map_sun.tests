@@ -149,7 +149,7 @@ fn following_long_dance(time: Millis) -> Game {
 test "as the clouds come or go during a dance, its sun is on the map just when that sun showed" {
   edge = time_at(each(9, 10))
   var player = following_long_dance(edge - 20 * minute)
-  runs = player.app.tracing?.dance.runs else panic("she's dancing")
+  runs = player.app.followed?.dance.runs else panic("she's dancing")
 
   // The runs that straddle the edge have their average on one side of it, and then on the other.
   var sides = Set<Bool>()
@@ -269,7 +269,7 @@ test "perfect runs, turned from the map's sun, point to their patch, however old
 ) {
   var player = Game(level, seed)
   _ = player.press("{"z".repeat(start + 1)}\tz{"z".repeat(min(age, 9 - start))}")
-  dance = player.app.tracing?.dance else return
+  dance = player.app.followed?.dance else return
   runs = player.app.chalk()?.runs else panic("she's in close-up")
   if runs.is_empty() { return }
 

@@ -1,21 +1,21 @@
 // The player's notebook, which has a page for each dance that was watched this season.
 import ./chalk { Chalk }
 import ./dance { Run }
+import ./dancer { Dancer }
 import ./daylight { Millis, sun_at }
 import ./flowers { Day }
 import ./geometry { Angle, Meters, Point, turn_between }
 import ./season { Season }
-import ./tracing { Tracing }
 
 // The dance is private, since it knows where the patch is.
-pub type Page { tracing: Tracing, runs: List<Run> }
+pub type Page { dancer: Dancer, runs: List<Run> }
 
-pub fn Page.day(self) -> Day { @tracing.dance.visit.day }
+pub fn Page.day(self) -> Day { @dancer.dance.visit.day }
 
 pub fn Page.chalk(self) -> Chalk {
   claim result.runs == @runs
 
-  @tracing.chalk(@runs)
+  @dancer.chalk(@runs)
 }
 
 // The page's sun is the sun at this time.
@@ -25,14 +25,14 @@ pub fn Page.time(self) -> Millis { @chalk().time() else panic("a page has a run"
 pub type Notebook { pub readonly pages: List<Page> = [] }
   // No dance has two pages, and no page is blank or has a run twice.
   claim every i in 0..@pages.size {
-    every j in 0..i { @pages[i].tracing != @pages[j].tracing }
+    every j in 0..i { @pages[i].dancer != @pages[j].dancer }
   }
   claim every page in @pages { is_tidy(page) }
 
 // Its runs are some of its dance's, in order.
 spec fn is_tidy(page: Page) -> Bool {
   not page.runs.is_empty()
-    and (every run in page.runs { page.tracing.dance.runs.has(run) })
+    and (every run in page.runs { page.dancer.dance.runs.has(run) })
     and are_in_order(page.runs)
 }
 
@@ -49,10 +49,10 @@ proof fn dance_is_in_order(runs: [Run]) {
   if runs.size > 1 { dance_is_in_order(runs[..runs.size - 1]) }
 }
 
-pub spec fn Page.is_of(self, tracing: Tracing) -> Bool { @tracing == tracing }
+pub spec fn Page.is_of(self, dancer: Dancer) -> Bool { @dancer == dancer }
 
-pub spec fn Notebook.has_run(self, tracing: Tracing, run: Run) -> Bool {
-  any page in @pages { page.is_of(tracing) and page.runs.has(run) }
+pub spec fn Notebook.has_run(self, dancer: Dancer, run: Run) -> Bool {
+  any page in @pages { page.is_of(dancer) and page.runs.has(run) }
 }
 
 pub fn Notebook.new() -> Notebook {
@@ -61,15 +61,15 @@ pub fn Notebook.new() -> Notebook {
   Notebook {}
 }
 
-pub fn Notebook.page_of(self, tracing: Tracing) -> Size? {
-  @pages.find_where(page => page.tracing == tracing)
+pub fn Notebook.page_of(self, dancer: Dancer) -> Size? {
+  @pages.find_where(page => page.dancer == dancer)
 }
 
 // This has no runs if the dance has no page yet.
-pub fn Notebook.chalk_of(self, tracing: Tracing) -> Chalk {
-  claim every run: Run { result.runs.has(run) == @has_run(tracing, run) }
+pub fn Notebook.chalk_of(self, dancer: Dancer) -> Chalk {
+  claim every run: Run { result.runs.has(run) == @has_run(dancer, run) }
 
-  if @page_of(tracing) is some(index) { @pages[index].chalk() } else { tracing.chalk([]) }
+  if @page_of(dancer) is some(index) { @pages[index].chalk() } else { dancer.chalk([]) }
 }
 
 // Pages are numbered from 1 each day, as in "page 2 of 3".
@@ -80,30 +80,30 @@ pub fn Notebook.heading(self, index: Size) -> Text {
 }
 
 // Writes down the runs of this dance that ended after one time, up to another.
-pub fn Notebook.record(edit self, tracing: Tracing, after: Millis, until: Millis) {
-  claim every other: Tracing {
+pub fn Notebook.record(edit self, dancer: Dancer, after: Millis, until: Millis) {
+  claim every other: Dancer {
     every run: Run {
       @has_run(other, run)
         == ((old self).has_run(other, run)
-          or (other == tracing
-            and tracing.dance.runs.has(run)
+          or (other == dancer
+            and dancer.dance.runs.has(run)
             and after < run.start + run.duration <= until))
     }
   }
 
   // A page keeps its place, so a marker or a pin stays with its dance.
   claim @pages.size >= old @pages.size
-    and every i, page in old @pages { @pages[i].tracing == page.tracing }
+    and every i, page in old @pages { @pages[i].dancer == page.dancer }
 
-  proof dance_is_in_order(tracing.dance.runs)
-  ended = tracing.dance.runs.filter(run => after < run.end() <= until)
+  proof dance_is_in_order(dancer.dance.runs)
+  ended = dancer.dance.runs.filter(run => after < run.end() <= until)
   if ended.is_empty() { return }
 
-  if @page_of(tracing) is some(index) {
+  if @page_of(dancer) is some(index) {
     edit page = @pages[index]
-    page.runs = tracing.dance.runs.filter(run => page.runs.has(run) or ended.has(run))
+    page.runs = dancer.dance.runs.filter(run => page.runs.has(run) or ended.has(run))
   } else {
-    @pages.push(Page { tracing, runs: ended })
+    @pages.push(Page { dancer, runs: ended })
   }
 }
 
@@ -121,10 +121,10 @@ pub fn Notebook.answer(self, index: Size, season: Season) -> Answer {
   proved require season.phase == :over
 
   page = @pages[index]
-  patch = page.tracing.dance.visit.patch.place
+  patch = page.dancer.dance.visit.patch.place
   Answer {
     day: page.day(),
-    hives: page.tracing.dance.hives,
+    hives: page.dancer.dance.hives,
     patch,
     sun: sun_at(page.time()),
     miss: season.markers.of_page(index).map(marker => marker.place.distance_to(patch)).min(),

@@ -14,13 +14,13 @@ import ./season { season_among }
 test "a run is written down as it ends, and not a millisecond sooner, and only once" {
   var player = Game(:meadow, 7)
   _ = player.press("z1")
-  tracing = player.app.tracing else panic("she's dancing")
-  runs = tracing.dance.runs
+  dancer = player.app.followed else panic("she's dancing")
+  runs = dancer.dance.runs
 
   var notebook = Notebook.new()
-  notebook.record(tracing, runs[0].end(), runs[1].end() - 1)
+  notebook.record(dancer, runs[0].end(), runs[1].end() - 1)
   expect notebook.pages.is_empty()
-  for _ in 0..2 { notebook.record(tracing, runs[1].end() - 1, runs[1].end()) }
+  for _ in 0..2 { notebook.record(dancer, runs[1].end() - 1, runs[1].end()) }
   expect notebook.pages.map(page => page.runs) == [copy runs[1..2]]
 }
 
@@ -66,7 +66,7 @@ test "with no pages, the notebook says so until the next key, and changes nothin
   advice = player.advice()
   after = player.press("n")
   expect player.advice().contains("no pages") and after == before.replace(advice, player.advice())
-  expect player.app.tracing?.bee == 0 and player.press("n") == after
+  expect player.app.followed?.bee == 0 and player.press("n") == after
   expect player.press("[") == before
   expect player.press("nd").contains("aim 15°") and not player.screen().contains("no pages")
 }
@@ -81,7 +81,7 @@ test "the notebook opens at the newest page, and turns as far as its ends" {
   var player = three_pages()
   last = player.screen()
   expect has_all(last, ["11:00", "page 3 of 3", " 4 lime ", " 1.4 1.5 1.4 1.5 1.4 1.5 1.5 s"])
-  expect player.app.tracing is none and player.press("]") == last
+  expect player.app.followed is none and player.press("]") == last
   expect has_all(player.press("["), ["page 2 of 3", " 3 borage ", "  1.7 1.8 1.7 1.7 s"])
 
   first = player.press("[")
@@ -97,7 +97,7 @@ test "n and Esc go back to the whole comb, and following a dancer closes the not
   }
 
   var player = three_pages()
-  expect not player.press("\t").contains("page 3") and player.app.tracing is not none
+  expect not player.press("\t").contains("page 3") and player.app.followed is not none
 
   // A number whose bee isn't dancing follows nobody.
   away = [0, 1, 2, 3, 4, 5].first_where(bee => player.app.season.colony.dance_of(bee) is none)
@@ -271,7 +271,7 @@ test "looking back goes through every day, from that day's hives" {
   expect player.press(each("e", "z".repeat(11))).contains("Dusk on day 2")
   screen = player.press("n]]]")
   (hives, patch) =
-    (player.app.season.hives(), player.app.notebook.pages[3].tracing.dance.visit.patch.place)
+    (player.app.season.hives(), player.app.notebook.pages[3].dancer.dance.visit.patch.place)
   nearest = min(hives.toward(0, 1000).distance_to(patch), hives.toward(0, 1250).distance_to(patch))
   expect has_all(screen, [
     "page 1 of 1",
@@ -292,10 +292,10 @@ test "by day, a page looks the same wherever its patch is, and whatever runs I m
   var player = three_pages(), other = three_pages()
   var notebook = copy other.app.notebook, rng = random.new(1)
   for edit page in notebook.pages {
-    real = page.tracing.dance
+    real = page.dancer.dance
     patch = Patch { ..real.visit.patch, place: Point { east: 300, north: 400 } }
     visit = Visit.of(patch, 1, real.visit.time) else panic("it's open")
-    page.tracing.dance = Dance.new(visit, real.hives, real.level, real.runs[0].start, edit rng)
+    page.dancer.dance = Dance.new(visit, real.hives, real.level, real.runs[0].start, edit rng)
   }
 
   replace_notebook(edit other.app, notebook)

@@ -140,7 +140,7 @@ fn daytime(edit app: App) {
 // The line of keys has room for only those that suit what the comb is showing.
 fn comb_keys(app: App) -> List<(Str, Str)> {
   if app.open_page is not none { return [("[]", "turn"), ("k", "pin"), ("n", "close")] }
-  if app.tracing is not none { return [("Esc", "back"), ("n", "notebook")] }
+  if app.followed is not none { return [("Esc", "back"), ("n", "notebook")] }
   [("1-6", "follow"), ("n", "notebook")]
 }
 
@@ -197,12 +197,12 @@ fn advice(app: App) -> Text {
     return "Pin a page to see its runs on the others, turned to allow for the sun."
   }
 
-  if app.tracing is some(tracing) {
-    if tracing.is_dancing(app.season.colony.now) {
+  if app.followed is some(dancer) {
+    if dancer.is_dancing(app.season.colony.now) {
       return reading_advice(help_on(app.season.level()))
     }
 
-    if app.notebook.page_of(tracing) is none {
+    if app.notebook.page_of(dancer) is none {
       return "You caught only the end of her dance. Tab finds another dancer."
     }
 
@@ -242,8 +242,8 @@ fn comb_half(app: App) {
       pane((edit sketch) => {
         if app.sheet() is some(sheet) {
           comb_view.draw_page(edit sketch, sheet, level)
-        } else if app.tracing is some(tracing) {
-          comb_view.draw_close_up(edit sketch, tracing, chalk, colony.now)
+        } else if app.followed is some(dancer) {
+          comb_view.draw_close_up(edit sketch, dancer, chalk, colony.now)
         }
 
         if help_on(level) is :needle {

@@ -39,16 +39,16 @@ test "a terminal that's a row too short says so, and q quits" {
 test "following a dancer times the runs that are seen, and keeps them after she has gone" {
   var game = Game()
   _ = game.press("\t")
-  expect game.app.tracing is none
+  expect game.app.followed is none
 
   _ = game.watch(12s)
   expect game.press("1").contains("no runs timed")
-  tracing = game.app.tracing else panic("she's dancing by now")
+  dancer = game.app.followed else panic("she's dancing by now")
   screen = game.watch(25s)
-  expect screen.contains("she has gone") and screen.contains(tracing.dance.visit.patch.flower.name)
+  expect screen.contains("she has gone") and screen.contains(dancer.dance.visit.patch.flower.name)
 
-  seen = game.app.notebook.chalk_of(tracing).runs
-  expect 0 < seen.size < tracing.dance.runs.size
+  seen = game.app.notebook.chalk_of(dancer).runs
+  expect 0 < seen.size < dancer.dance.runs.size
   expect screen.contains("{sun_at(seen[0].start)}-{sun_at(seen[seen.size - 1].start)}°")
   expect screen.contains("{(F64(seen[0].duration) / 1000.0).to_fixed(1)} ")
   expect game.press(escape).contains("runs err by up to 8° and 8%")
@@ -123,7 +123,7 @@ test "Tab goes to the next dancer, and her own number doesn't wipe the chalk" {
   var game = Game()
   _ = game.watch(12s)
   _ = game.press("\t\t")
-  expect game.app.tracing?.bee == 1
+  expect game.app.followed?.bee == 1
   before = game.watch(3s)
   expect game.press("2") == before
 }
@@ -162,7 +162,7 @@ test "dusk shows what the markers found, and the hives move to the one that's ch
   expect not screen.contains("○")
 
   expect game.press(down).contains("▸ {patch.flower.name}")
-  expect game.press("\r").contains("day 2 of 2   06:00") and game.app.tracing is none
+  expect game.press("\r").contains("day 2 of 2   06:00") and game.app.followed is none
   expect game.app.season.hives() == game.app.season.markers.all[0].place
 }
 
@@ -196,9 +196,9 @@ test "the needle for the right place stays on the chalk, however old that is" {
   var game = Game(:meadow, each(1, 2, 3))
   _ = game.watch(8s)
   _ = game.press("\tzzzz")
-  tracing = game.app.tracing else panic("somebody was dancing")
-  game.mark(tracing.dance.visit.patch.place)
-  seen = game.app.notebook.chalk_of(tracing).runs
+  dancer = game.app.followed else panic("somebody was dancing")
+  game.mark(dancer.dance.visit.patch.place)
+  seen = game.app.notebook.chalk_of(dancer).runs
   needle = turn(0, game.app.aim_on_dial())
 
   // This allows for the level's error, and for the arrows' steps of 3 degrees.

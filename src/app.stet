@@ -14,6 +14,9 @@ import ./season { Season }
 // The clock stops while one of these is open.
 pub type Popup = help | ending_day | giving_up
 
+// What the comb shows: all of it, the dancer who's being followed, or a page of the notebook.
+pub type Showing = whole_comb | close_up(Dancer) | page(Size)
+
 pub type App {
   // Behind the menu, this is just for show.
   pub readonly season: Season,
@@ -24,10 +27,9 @@ pub type App {
   pub readonly best_honey: Map<Level, Int> = Map(),
   pub popup: Popup? = none,
   pub readonly is_paused: Bool = false,
-  pub readonly followed: Dancer? = none,
+  pub readonly showing: Showing = :whole_comb,
   pub readonly notebook: Notebook = Notebook.new(),
-  // These count through all of the season's pages.
-  pub readonly open_page: Size? = none,
+  // Like the open page, these count through all of the season's pages.
   pub readonly pinned_pages: List<Size> = [],
   // The player has just asked for the notebook, and it had no page to open.
   pub readonly was_refused_page: Bool = false,
@@ -56,8 +58,8 @@ pub type App {
         })
   }
   // The chalk is always of one of today's dances, so it points from where the hives are now.
-  claim if not @is_in_menu and @followed is some(chalk) {
-    is_real(:dancing(chalk.dance), @season.colony.around, @season.colony.now)
+  claim if not @is_in_menu and @showing is :close_up(dancer) {
+    is_real(:dancing(dancer.dance), @season.colony.around, @season.colony.now)
   }
   // The notebook gains just the runs that end while their dance is being followed, and loses none.
   claim every method except [start_season, leave_season] {
@@ -65,16 +67,15 @@ pub type App {
       every run: Run {
         @notebook.has_run(dancer, run)
           == ((old @notebook).has_run(dancer, run)
-            or (old @followed == dancer
+            or (old @showing == :close_up(dancer)
               and dancer.dance.runs.has(run)
               and old @season.colony.now < run.start + run.duration <= @season.colony.now))
       }
     }
   }
-  // Nobody is followed while a page is open. That page is today's, until the season is over.
-  claim if not @is_in_menu and @open_page is some(index) {
-    @followed is none
-      and index < @notebook.pages.size
+  // The open page is today's, until the season is over.
+  claim if not @is_in_menu and @showing is :page(index) {
+    index < @notebook.pages.size
       and (@season.phase == :over
         or (@season.phase == :daytime and @notebook.pages[index].day() == @season.day()))
   }
@@ -130,12 +131,13 @@ pub fn App.leave_season(edit self) {
 }
 
 fn App.reset_tools(edit self) {
-  (@popup, @is_paused, @followed, @aim, @choice) = (none, false, none, Aim {}, 0)
-  @put_notebook_away()
+  (@popup, @is_paused, @aim, @choice) = (none, false, Aim {}, 0)
+  @clear_comb()
 }
 
-fn App.put_notebook_away(edit self) {
-  (@open_page, @pinned_pages, @was_refused_page) = (none, [], false)
+// Stops following, and puts the notebook away.
+fn App.clear_comb(edit self) {
+  (@showing, @pinned_pages, @was_refused_page) = (:whole_comb, [], false)
 }
 
 pub fn App.is_clock_running(self) -> Bool {
@@ -155,29 +157,31 @@ pub fn App.wait_an_hour(edit self) { @pass_time(hour / daylight.tick) }
 fn App.pass_time(edit self, ticks: Size) {
   before = @season.colony.now
   @season.wait(ticks)
-  if @followed is some(dancer) { @notebook.record(dancer, before, @season.colony.now) }
+  if @showing is :close_up(dancer) { @notebook.record(dancer, before, @season.colony.now) }
+
+  // This can't call clear_comb. App's claims have to hold at each call of a method, and after dusk
+  // they don't until the open page and the pins are gone.
   if @season.phase is not :daytime {
-    (@open_page, @pinned_pages, @was_refused_page) = (none, [], false)
+    (@showing, @pinned_pages, @was_refused_page) = (:whole_comb, [], false)
   }
 }
 
 // Does nothing if that bee isn't dancing.
 pub fn App.follow(edit self, bee: Size) {
   dance = @season.colony.dance_of(bee) else return
-  (@followed, @open_page) = (Dancer { bee, dance }, none)
+  @showing = :close_up(Dancer { bee, dance })
 }
 
 // Follows the next dancer by number.
 pub fn App.follow_next(edit self) {
-  first = if @followed is some(current) { current.bee + 1 } else { 0 }
+  first = if @showing is :close_up(current) { current.bee + 1 } else { 0 }
   for step in 0..forager_count {
     bee = (first + step) % forager_count
     if @season.colony.dance_of(bee) is not none { return @follow(bee) }
   }
 }
 
-// Goes back to the whole comb.
-pub fn App.step_back(edit self) { (@followed, @open_page) = (none, none) }
+pub fn App.step_back(edit self) { @showing = :whole_comb }
 
 // By day, an earlier day's pages are shut away, since the hives may have moved.
 fn App.can_read(self, page: Page) -> Bool {
@@ -192,10 +196,10 @@ pub fn App.has_pages(self) -> Bool { @notebook.pages.any(page => @can_read(page)
 
 // It opens at the newest page by day, and at the first once the season is over.
 pub fn App.toggle_notebook(edit self) {
-  if @open_page is not none { return @step_back() }
+  if @showing is :page(_) { return @step_back() }
 
   if @notebook.pages.find_last_where(page => @can_read(page)) is some(newest) {
-    (@followed, @open_page) = (none, if @season.phase is :over { 0 } else { newest })
+    @showing = :page(if @season.phase is :over { 0 } else { newest })
   } else {
     @was_refused_page = true
   }
@@ -205,13 +209,14 @@ pub fn App.dismiss_refusal(edit self) { @was_refused_page = false }
 
 // Does nothing at either end.
 pub fn App.turn_page(edit self, step: Int) {
-  index = (@open_page else return) + step
-  if @notebook.pages.get(index) is some(page) and @can_read(page) { @open_page = index }
+  :page(open) = @showing else return
+  index = open + step
+  if @notebook.pages.get(index) is some(page) and @can_read(page) { @showing = :page(index) }
 }
 
 pub fn App.toggle_pin(edit self) {
   if @season.phase is not :daytime { return }
-  open = @open_page else return
+  :page(open) = @showing else return
   if @pinned_pages.has(open) {
     @pinned_pages.retain(index => index != open)
   } else {
@@ -219,28 +224,27 @@ pub fn App.toggle_pin(edit self) {
   }
 }
 
-// This is none while the notebook is closed.
-pub fn App.sheet(self) -> Sheet? {
+// All that's drawn for the open page.
+pub fn App.sheet(self, open: Size) -> Sheet {
+  proved require @showing == :page(open)
+
   // The open page is as it was danced, and every other pinned page is behind it, pointing to the
   // same places by the open page's sun.
-  claim (result is none) == (@open_page is none)
-  claim if result is some(sheet) and @open_page is some(open) {
-    runs = @notebook.pages[open].chalk().runs
-    sun = sun_at(runs.sum(run => run.start) / runs.size)
-    others = @pinned_pages.filter(index => index != open)
-    sheet.chalk.runs == runs and sheet.behind.size == others.size and every i, index in others {
-      point_alike(sheet.behind[i].runs, sun, @notebook.pages[index].chalk().runs)
-    }
+  spec runs = @notebook.pages[open].chalk().runs
+  spec pages_sun = sun_at(runs.sum(run => run.start) / runs.size)
+  spec behind = @pinned_pages.filter(index => index != open)
+  claim result.chalk.runs == runs and result.behind.size == behind.size
+  claim every i, index in behind {
+    point_alike(result.behind[i].runs, pages_sun, @notebook.pages[index].chalk().runs)
   }
 
   // So they point to those places when they're turned from the map's sun.
-  claim if result is some(sheet) and @map_sun() is some(sun) {
-    every i, index in @pinned_pages.filter(index => index != @open_page) {
-      point_alike(sheet.behind[i].runs, sun, @notebook.pages[index].chalk().runs)
+  claim if @map_sun() is some(sun) {
+    every i, index in behind {
+      point_alike(result.behind[i].runs, sun, @notebook.pages[index].chalk().runs)
     }
   }
 
-  open = try @open_page
   page = @notebook.pages[open]
   others = @pinned_pages.filter(index => index != open)
   Sheet {
@@ -267,34 +271,42 @@ spec fn App.map_sun(self) -> Int? { sun_for_map(@chalk(), @season.level(), @seas
 
 // The chalk that's on the dial.
 pub fn App.chalk(self) -> Chalk? {
-  claim if @open_page is some(open) {
-    result?.runs == @notebook.pages[open].chalk().runs
-  } else if @followed is some(dancer) {
-    result is some(chalk)
+  claim match @showing {
+    :whole_comb => result is none
+    :close_up(dancer) => result is some(chalk)
       and every run: Run { chalk.runs.has(run) == @notebook.has_run(dancer, run) }
-  } else {
-    result is none
+    :page(open) => result?.runs == @notebook.pages[open].chalk().runs
   }
 
-  if @open_page is some(index) { return @notebook.pages[index].chalk() }
-  @notebook.chalk_of(try @followed)
+  match @showing {
+    :whole_comb => none
+    :close_up(dancer) => @notebook.chalk_of(dancer)
+    :page(open) => @notebook.pages[open].chalk()
+  }
 }
 
-// A marker belongs to the page that's open, or whose dance is in close-up.
+// The page that's open, or whose dance is in close-up. That has none until one of its runs ends.
+pub fn App.page_on_dial(self) -> Size? {
+  match @showing {
+    :whole_comb => none
+    :close_up(dancer) => @notebook.page_of(dancer)
+    :page(open) => open
+  }
+}
+
+// A marker belongs to the page that's on the dial.
 fn App.marker_source(self) -> Source? {
-  claim if @open_page is some(open) {
-    result?.page == open
-  } else if @followed is some(dancer) {
-    if result is some(source) {
+  claim match @showing {
+    :whole_comb => result is none
+    :close_up(dancer) => if result is some(source) {
       @notebook.pages[source.page].is_of(dancer)
     } else {
       every page in @notebook.pages { not page.is_of(dancer) }
     }
-  } else {
-    result is none
+    :page(open) => result?.page == open
   }
 
-  page = try (@open_page else @notebook.page_of(try @followed))
+  page = try @page_on_dial()
   Source { page, pollen: @notebook.pages[page].chalk().pollen }
 }
 
@@ -328,7 +340,7 @@ pub fn App.take_back_marker(edit self) {
 
 pub fn App.end_day(edit self) {
   @popup = none
-  @put_notebook_away()
+  @clear_comb()
   @season.end_day()
 }
 

@@ -137,7 +137,7 @@ test "a run is chalked if it ends while she's being followed, and not before it 
   runs = player.wait_for_dance(0, by_bee: 0).dance.runs
   player.wait_until(runs[1].start + 500)
   _ = player.press("1")
-  dancer = player.app.followed else panic("she's dancing")
+  dancer = player.followed() else panic("she's dancing")
   player.wait_until(runs[1].end() - daylight.tick)
   expect player.app.notebook.pages.is_empty()
   player.wait_until(runs[1].end())

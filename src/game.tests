@@ -125,6 +125,14 @@ pub fn Game.move_to(edit self, words: Str) {
 
 pub fn Game.patches(self) -> List<Patch> { @app.season.colony.around.patches }
 
+pub fn Game.followed(self) -> Dancer? {
+  if @app.showing is :close_up(dancer) { dancer } else { none }
+}
+
+pub fn Game.open_page(self) -> Size? {
+  if @app.showing is :page(open) { open } else { none }
+}
+
 // The game as Esc would leave it. This one goes on as it was.
 pub fn Game.without_chalk(self) -> Game {
   var other = copy self

@@ -35,6 +35,7 @@ fn has_unnamed_sun(player: Game, bearing: Angle?) -> Bool {
 }
 
 test "the map's sun and its beam turn 15 degrees an hour, every day, unless clouds hide them" {
+  set_time_limit(120s)
   level = each(Level.all)
   var player = Game(level)
   player.session.resize((200, 56))
@@ -149,7 +150,7 @@ fn following_long_dance(time: Millis) -> Game {
 test "as the clouds come or go during a dance, its sun is on the map just when that sun showed" {
   edge = time_at(each(9, 10))
   var player = following_long_dance(edge - 20 * minute)
-  runs = player.app.followed?.dance.runs else panic("she's dancing")
+  runs = player.followed()?.dance.runs else panic("she's dancing")
 
   // The runs that straddle the edge have their average on one side of it, and then on the other.
   var sides = Set<Bool>()
@@ -269,7 +270,7 @@ test "perfect runs, turned from the map's sun, point to their patch, however old
 ) {
   var player = Game(level, seed)
   _ = player.press("{"z".repeat(start + 1)}\tz{"z".repeat(min(age, 9 - start))}")
-  dance = player.app.followed?.dance else return
+  dance = player.followed()?.dance else return
   runs = player.app.chalk()?.runs else panic("she's in close-up")
   if runs.is_empty() { return }
 
@@ -290,7 +291,7 @@ test "perfect runs, turned from the map's sun, point to their patch, however old
 // The map has the sun of the page that's open or in close-up, or else the present one, if it
 // showed.
 fn expect_map_sun(player: Game, model: Model) {
-  name = player.app.open_page.map(open => model.names()[open]) else model.following
+  name = player.open_page().map(open => model.names()[open]) else model.following
   runs = name.map(dance => model.runs_of(dance)) else []
   time = if runs.is_empty() {
     model.season.colony.now

@@ -14,7 +14,7 @@ import ./season { season_among }
 test "a run is written down as it ends, and not a millisecond sooner, and only once" {
   var player = Game(:meadow, 7)
   _ = player.press("z1")
-  dancer = player.app.followed else panic("she's dancing")
+  dancer = player.followed() else panic("she's dancing")
   runs = dancer.dance.runs
 
   var notebook = Notebook.new()
@@ -66,7 +66,7 @@ test "with no pages, the notebook says so until the next key, and changes nothin
   advice = player.advice()
   after = player.press("n")
   expect player.advice().contains("no pages") and after == before.replace(advice, player.advice())
-  expect player.app.followed?.bee == 0 and player.press("n") == after
+  expect player.followed()?.bee == 0 and player.press("n") == after
   expect player.press("[") == before
   expect player.press("nd").contains("aim 15°") and not player.screen().contains("no pages")
 }
@@ -81,7 +81,7 @@ test "the notebook opens at the newest page, and turns as far as its ends" {
   var player = three_pages()
   last = player.screen()
   expect has_all(last, ["11:00", "page 3 of 3", " 4 lime ", " 1.4 1.5 1.4 1.5 1.4 1.5 1.5 s"])
-  expect player.app.followed is none and player.press("]") == last
+  expect player.followed() is none and player.press("]") == last
   expect has_all(player.press("["), ["page 2 of 3", " 3 borage ", "  1.7 1.8 1.7 1.7 s"])
 
   first = player.press("[")
@@ -93,11 +93,11 @@ test "the notebook opens at the newest page, and turns as far as its ends" {
 test "n and Esc go back to the whole comb, and following a dancer closes the notebook" {
   for key in ["n", escape] {
     var player = three_pages()
-    expect player.press(key).contains("runs err by") and player.app.open_page is none
+    expect player.press(key).contains("runs err by") and player.open_page() is none
   }
 
   var player = three_pages()
-  expect not player.press("\t").contains("page 3") and player.app.followed is not none
+  expect not player.press("\t").contains("page 3") and player.followed() is not none
 
   // A number whose bee isn't dancing follows nobody.
   away = [0, 1, 2, 3, 4, 5].first_where(bee => player.app.season.colony.dance_of(bee) is none)
@@ -144,7 +144,8 @@ test "the line of keys offers the notebook, and fits" {
 }
 
 fn angles_behind(player: Game) -> List<List<Int>> {
-  (player.app.sheet() else panic("a page is open")).behind.map(chalk => angles(chalk.runs))
+  player.app.sheet(player.open_page() else panic("a page is open")).behind
+    .map(chalk => angles(chalk.runs))
 }
 
 test "other pinned pages are turned to the open page's sun" {
@@ -326,7 +327,7 @@ fn expect_open_page(player: Game, model: Model, open: Size) {
   names = model.names()
   runs = model.runs_of(names[open])
   time = runs.sum(run => run.start) / runs.size
-  sheet = player.app.sheet() else panic("a page is open")
+  sheet = player.app.sheet(open)
   expect names[open].day == model.season.day() and sheet.chalk.runs == runs
 
   others = player.app.pinned_pages.filter(index => index != open)
@@ -351,6 +352,6 @@ test "the notebook has what I watched, and pinned runs point where they did" (
   play_beside_model(level, seed, steps, (player, model) => {
     expect player.app.notebook.pages.map(page => (page.day(), page.chalk().bee, page.chalk().runs))
       == model.names().map(name => (name.day, name.bee, model.runs_of(name)))
-    if player.app.open_page is some(open) { expect_open_page(player, model, open) }
+    if player.open_page() is some(open) { expect_open_page(player, model, open) }
   })
 }

@@ -1,8 +1,8 @@
 // How the screen is laid out, and what each key does.
 import extra/term_ui as ui
 import extra/tui { Key, Run, Style }
-import ./app { App, Popup }
-import ./chalk { Sheet }
+import ./app { App, Popup, Showing }
+import ./chalk { Chalk, Sheet }
 import ./comb_view
 import ./daylight { clock_text, sun_at, tick }
 import ./guide
@@ -115,7 +115,7 @@ fn daytime(edit app: App) {
 
   ui.label(" {advice(app)}", style: plain)
   key_line(
-    comb_keys(app) + [
+    comb_keys(app.showing) + [
       ("←→↑↓", "aim"),
       ("Space", "mark"),
       ("z", "wait"),
@@ -138,10 +138,10 @@ fn daytime(edit app: App) {
 }
 
 // The line of keys has room for only those that suit what the comb is showing.
-fn comb_keys(app: App) -> List<(Str, Str)> {
-  if app.open_page is not none { return [("[]", "turn"), ("k", "pin"), ("n", "close")] }
-  if app.followed is not none { return [("Esc", "back"), ("n", "notebook")] }
-  [("1-6", "follow"), ("n", "notebook")]
+table comb_keys(showing: Showing) -> List<(Str, Str)> {
+  :whole_comb  => [("1-6", "follow"), ("n", "notebook")]
+  :close_up(_) => [("Esc", "back"), ("n", "notebook")]
+  :page(_)     => [("[]", "turn"), ("k", "pin"), ("n", "close")]
 }
 
 fn watching_keys(edit app: App) {
@@ -193,27 +193,17 @@ fn advice(app: App) -> Text {
     return "Every marker is out. Press e to end the day, or u to take one back."
   }
 
-  if app.open_page is not none {
-    return "Pin a page to see its runs on the others, turned to allow for the sun."
+  match app.showing {
+    :whole_comb if app.season.colony.foragers.any(activity => activity is :dancing(_)) =>
+      "Press a dancer's number to follow her. Its color shows her pollen."
+    :whole_comb => "Nobody is dancing. The foragers are out, or no flowers are open in range."
+    :close_up(dancer) if dancer.is_dancing(app.season.colony.now) =>
+      reading_advice(help_on(app.season.level()))
+    :close_up(_) if app.page_on_dial() is none =>
+      "You caught only the end of her dance. Tab finds another dancer."
+    :close_up(_) => "Her chalk keeps in the notebook until dusk. Tab finds a dancer."
+    :page(_) => "Pin a page to see its runs on the others, turned to allow for the sun."
   }
-
-  if app.followed is some(dancer) {
-    if dancer.is_dancing(app.season.colony.now) {
-      return reading_advice(help_on(app.season.level()))
-    }
-
-    if app.notebook.page_of(dancer) is none {
-      return "You caught only the end of her dance. Tab finds another dancer."
-    }
-
-    return "Her chalk keeps in the notebook until dusk. Tab finds a dancer."
-  }
-
-  if app.season.colony.foragers.any(activity => activity is :dancing(_)) {
-    return "Press a dancer's number to follow her. Its color shows her pollen."
-  }
-
-  "Nobody is dancing. The foragers are out, or no flowers are open in range."
 }
 
 table reading_advice(help: Help) -> Str {
@@ -237,22 +227,8 @@ fn map_half(app: App) {
 
 fn comb_half(app: App) {
   (colony, level) = (app.season.colony, app.season.level())
-  ui.column(width: :fill, () => {
-    if app.chalk() is some(chalk) {
-      pane((edit sketch) => {
-        if app.sheet() is some(sheet) {
-          comb_view.draw_page(edit sketch, sheet, level)
-        } else if app.followed is some(dancer) {
-          comb_view.draw_close_up(edit sketch, dancer, chalk, colony.now)
-        }
-
-        if help_on(level) is :needle {
-          comb_view.draw_needle(edit sketch, app.aim_on_dial(), app.aim.distance)
-        }
-      })
-
-      ui.label(comb_view.timings(chalk), style: plain, align: :center)
-    } else {
+  ui.column(width: :fill, () => match app.showing {
+    :whole_comb => {
       pane((edit sketch) => comb_view.draw_floor(edit sketch, colony))
       ui.label(
         "runs err by up to {level.degrees}° and {level.percent}%",
@@ -260,7 +236,31 @@ fn comb_half(app: App) {
         align: :center,
       )
     }
+    :close_up(dancer) => {
+      chalk = app.notebook.chalk_of(dancer)
+      dial(
+        app,
+        chalk,
+        (edit sketch) => comb_view.draw_close_up(edit sketch, dancer, chalk, colony.now),
+      )
+    }
+    :page(open) => {
+      chalk = app.notebook.pages[open].chalk()
+      dial(app, chalk, (edit sketch) => comb_view.draw_page(edit sketch, app.sheet(open), level))
+    }
   })
+}
+
+// A close-up or a page, with the level's needle over it and the stopwatch below.
+fn dial(app: App, chalk: Chalk, draw: fn(edit Sketch)) {
+  pane((edit sketch) => {
+    draw(edit sketch)
+    if help_on(app.season.level()) is :needle {
+      comb_view.draw_needle(edit sketch, app.aim_on_dial(), app.aim.distance)
+    }
+  })
+
+  ui.label(comb_view.timings(chalk), style: plain, align: :center)
 }
 
 fn evening(edit app: App) {
@@ -280,10 +280,10 @@ fn evening(edit app: App) {
 fn season_end(edit app: App) {
   proved require app.season.phase == :over
 
-  answer = app.open_page.map(index => app.notebook.answer(index, app.season))
+  answer = if app.showing is :page(open) { app.notebook.answer(open, app.season) } else { none }
   ui.row(height: :fill, () => {
-    if app.sheet() is some(sheet) and answer is some(truth) {
-      answer_half(sheet, truth, app.season.level())
+    if app.showing is :page(open) and answer is some(truth) {
+      answer_half(app.sheet(open), truth, app.season.level())
     } else {
       report_half(app.season, () => {
         report.verdict(app.season)
@@ -297,10 +297,10 @@ fn season_end(edit app: App) {
     pane((edit sketch) => map_view.draw_revealed(edit sketch, app.season, answer))
   })
 
-  if app.open_page is none {
-    key_line([("n", "notebook"), ("Enter", "back to the menu")])
-  } else {
+  if app.showing is :page(_) {
     key_line([("[]", "turn"), ("n", "close"), ("Enter", "back to the menu")])
+  } else {
+    key_line([("n", "notebook"), ("Enter", "back to the menu")])
   }
 
   reading_keys(edit app)

@@ -39,11 +39,11 @@ test "a terminal that's a row too short says so, and q quits" {
 test "following a dancer times the runs that are seen, and keeps them after she has gone" {
   var game = Game()
   _ = game.press("\t")
-  expect game.app.followed is none
+  expect game.followed() is none
 
   _ = game.watch(12s)
   expect game.press("1").contains("no runs timed")
-  dancer = game.app.followed else panic("she's dancing by now")
+  dancer = game.followed() else panic("she's dancing by now")
   screen = game.watch(25s)
   expect screen.contains("she has gone") and screen.contains(dancer.dance.visit.patch.flower.name)
 
@@ -123,7 +123,7 @@ test "Tab goes to the next dancer, and her own number doesn't wipe the chalk" {
   var game = Game()
   _ = game.watch(12s)
   _ = game.press("\t\t")
-  expect game.app.followed?.bee == 1
+  expect game.followed()?.bee == 1
   before = game.watch(3s)
   expect game.press("2") == before
 }
@@ -162,7 +162,7 @@ test "dusk shows what the markers found, and the hives move to the one that's ch
   expect not screen.contains("○")
 
   expect game.press(down).contains("▸ {patch.flower.name}")
-  expect game.press("\r").contains("day 2 of 2   06:00") and game.app.followed is none
+  expect game.press("\r").contains("day 2 of 2   06:00") and game.followed() is none
   expect game.app.season.hives() == game.app.season.markers.all[0].place
 }
 
@@ -196,7 +196,7 @@ test "the needle for the right place stays on the chalk, however old that is" {
   var game = Game(:meadow, each(1, 2, 3))
   _ = game.watch(8s)
   _ = game.press("\tzzzz")
-  dancer = game.app.followed else panic("somebody was dancing")
+  dancer = game.followed() else panic("somebody was dancing")
   game.mark(dancer.dance.visit.patch.place)
   seen = game.app.notebook.chalk_of(dancer).runs
   needle = turn(0, game.app.aim_on_dial())

@@ -63,9 +63,9 @@ pub fn draw_close_up(edit sketch: Sketch, dancer: Dancer, chalk: Chalk, now: Mil
   if dancer.is_dancing(now) {
     pose = comb_art.dancer_pose(dancer.dance, now, center, speed)
     comb_art.draw_dancer(edit sketch, pose, radius * 0.44)
-    write_right(edit sketch, 0, "run {runs.count(run => run.start <= now)} of {runs.size}")
+    sketch.write_right(0, "run {runs.count(run => run.start <= now)} of {runs.size}", caption)
   } else {
-    write_right(edit sketch, 0, "she has gone")
+    sketch.write_right(0, "she has gone", caption)
   }
 }
 
@@ -79,9 +79,9 @@ pub fn draw_page(edit sketch: Sketch, sheet: Sheet, level: Level) {
   for other in sheet.behind { draw_chalk(edit sketch, other, pinned_chalk, speed) }
   draw_chalk(edit sketch, sheet.chalk, fresh_chalk, speed)
   draw_notes(edit sketch, sheet.chalk, level)
-  write_right(edit sketch, 0, sheet.heading)
-  if sheet.is_marked { write_right(edit sketch, sketch.rows - 2, "marked") }
-  if sheet.is_pinned { write_right(edit sketch, sketch.rows - 1, "pinned") }
+  sketch.write_right(0, sheet.heading, caption)
+  if sheet.is_marked { sketch.write_right(sketch.rows - 2, "marked", caption) }
+  if sheet.is_pinned { sketch.write_right(sketch.rows - 1, "pinned", caption) }
 }
 
 fn draw_chalk(edit sketch: Sketch, chalk: Chalk, ink: Ink, speed: F64) {
@@ -143,10 +143,6 @@ fn draw_notes(edit sketch: Sketch, chalk: Chalk, level: Level) {
     sketch.write(0, bottom - 1, "seen at", caption)
     sketch.write(0, bottom, clock_text(time), caption)
   }
-}
-
-fn write_right(edit sketch: Sketch, row: Int, text: Str) {
-  sketch.write(sketch.columns - text.char_count(), row, text, caption)
 }
 
 // The stopwatch's reading for each run.

@@ -50,15 +50,11 @@ fn Projection.spot(self, place: Point) -> Spot {
   }
 }
 
-// Whether text there would share a cell with the symbol at one of these places.
-fn Projection.covers_any(self, text: Extent, places: [Point]) -> Bool {
-  places.any(place => text.overlaps(@spot(place).extent("✿")))
-}
-
 // This has the same scale as the comb's dial, so a run only has to be turned to fit it.
 // `chalk` is what's on that dial.
 pub fn draw_by_day(edit sketch: Sketch, season: Season, aim: Aim, chalk: Chalk?) {
   map = Projection(sketch, season.hives(), dial_span)
+  draw_paper(edit sketch)
   draw_rings(edit sketch, map)
   draw_pointer(edit sketch, map, map.middle, aim.place(season.hives()), season.level().reach)
   draw_markers(edit sketch, map, season.markers.all, season.day())
@@ -67,12 +63,9 @@ pub fn draw_by_day(edit sketch: Sketch, season: Season, aim: Aim, chalk: Chalk?)
   sun_bearing = sun_for_map(chalk, season.level(), season.colony.now)
   if sun_bearing is some(bearing) { draw_sun(edit sketch, map, bearing) }
 
-  left = "▲ {season.markers_left()} left"
-  sketch.write(sketch.columns - left.char_count() - 1, 0, left, caption)
-
+  sketch.write_right(0, "▲ {season.markers_left()} left", caption, margin: 1)
   if sun_bearing is some(bearing) and chalk?.time() is not none {
-    words = "page's sun {bearing}°"
-    sketch.write(sketch.columns - words.char_count(), sketch.rows - 1, words, sunlit)
+    sketch.write_right(sketch.rows - 1, "page's sun {bearing}°", sunlit)
   }
 
   draw_words(edit sketch, map, season.markers.all, season.day())
@@ -82,6 +75,7 @@ pub fn draw_by_day(edit sketch: Sketch, season: Season, aim: Aim, chalk: Chalk?)
 pub fn draw_at_dusk(edit sketch: Sketch, season: Season, chosen: Point) {
   places = season.destinations().map(marker => marker.place) + [season.next_bloom()]
   map = Projection(sketch, season.hives(), span_for(places, season.hives()))
+  draw_paper(edit sketch)
   draw_rings(edit sketch, map)
   draw_pointer(edit sketch, map, map.middle, chosen, season.level().reach)
 
@@ -108,14 +102,12 @@ pub fn draw_revealed(edit sketch: Sketch, season: Season, answer: Answer?) {
   rims = patches.flat_map(place => [0, 90, 180, 270].map(side => place.toward(side, patch_radius)))
   map = Projection.fitting(sketch, rims + misses + stops)
 
-  sketch.shade(_ => paper)
+  draw_paper(edit sketch)
   draw_misses(edit sketch, map, season.markers.all)
   for patch in season.missed_patches() { draw_patch(edit sketch, map, patch, "○") }
-  for marker in season.markers.all {
-    if marker.outcome is :found(patch) { draw_patch(edit sketch, map, patch, "✿") }
-  }
+  for patch in found_patches(season.markers.all) { draw_patch(edit sketch, map, patch, "✿") }
 
-  draw_route(edit sketch, map, stops, patches + misses)
+  draw_route(edit sketch, map, stops)
   if answer is some(open) {
     draw_pointer(edit sketch, map, open.hives, open.patch, patch_radius)
   }
@@ -123,9 +115,9 @@ pub fn draw_revealed(edit sketch: Sketch, season: Season, answer: Answer?) {
   sketch.write(1, sketch.rows - 1, "✿ found  ○ missed  1-{season.day()} the hives", faint)
 }
 
-// Numbers each stop with the days that the hives stood there, clear of the symbols.
-fn draw_route(edit sketch: Sketch, map: Projection, stops: [Point], symbols: [Point]) {
-  var numbers = List<Extent>()
+// Numbers each stop with the days that the hives stood there, above the legend's row. The numbers
+// keep clear of the symbols, so those are drawn first.
+fn draw_route(edit sketch: Sketch, map: Projection, stops: [Point]) {
   for index, stop in stops {
     if index > 0 {
       sketch.line(map.spot(stops[index - 1]), map.spot(stop), sunbeam, spacing: 2.0)
@@ -135,15 +127,8 @@ fn draw_route(edit sketch: Sketch, map: Projection, stops: [Point], symbols: [Po
 
     days = List.filled_by(stops.size, i => i + 1).filter(day => stops[day - 1] == stop)
     text = days.map(day => "{day}").join(",")
-    extent = map.spot(stop).extent(text).nearby().first_where(extent => {
-      0 <= extent.column <= sketch.columns - extent.width
-        and 0 <= extent.row < sketch.rows - 1
-        and not map.covers_any(extent, symbols)
-        and not numbers.any(other => extent.touches(other))
-    }) else continue
-
-    sketch.write(extent.column, extent.row, text, sunlit)
-    numbers.push(extent)
+    places = map.spot(stop).extent(text).nearby().filter(place => place.row < sketch.rows - 1)
+    sketch.write_where_free(places, text, sunlit)
   }
 }
 
@@ -154,8 +139,9 @@ fn span_for(places: [Point], middle: Point) -> Int {
   span
 }
 
+fn draw_paper(edit sketch: Sketch) { sketch.shade(_ => paper) }
+
 fn draw_rings(edit sketch: Sketch, map: Projection) {
-  sketch.shade(_ => paper)
   for kilometers in [1, 2] {
     sketch.ring(map.center, F64(kilometers * 1000) * map.scale, grid, spacing: 3.0)
   }

@@ -24,12 +24,12 @@ pub fn Spot.extent(self, text: Str) -> Extent {
   Extent { column: nearest(@x).floor_div(2) - width / 2, row: nearest(@y).floor_div(4), width }
 }
 
-pub fn Extent.overlaps(self, other: Extent) -> Bool {
+fn Extent.overlaps(self, other: Extent) -> Bool {
   @row == other.row and @column < other.column + other.width and other.column < @column + @width
 }
 
 // Whether the two would run together, with no blank between them.
-pub fn Extent.touches(self, other: Extent) -> Bool {
+fn Extent.touches(self, other: Extent) -> Bool {
   @overlaps(Extent { ..other, column: other.column - 1, width: other.width + 2 })
 }
 
@@ -156,6 +156,11 @@ fn middle_of(column: Int, row: Int) -> Spot {
 // Text covers every dot. It keeps the background that it begins on, unless its style has one.
 pub fn Sketch.write(edit self, column: Int, row: Int, text: Str, style: Style) {
   @labels.push(Label { column, row, text, style })
+}
+
+// Writes text that ends `margin` cells short of the right edge.
+pub fn Sketch.write_right(edit self, row: Int, text: Str, style: Style, margin: Size = 0) {
+  @write(@columns - margin - text.char_count(), row, text, style)
 }
 
 // Writes text that's centered on a spot.

@@ -34,6 +34,11 @@ test "a label covers the dots" {
   expect text == "⠉x⠉"
 }
 
+test "text on the right ends at the edge, or short of it by a margin" {
+  expect drawn((edit sketch) => sketch.write_right(0, "1°", Style {})) == " 1°"
+  expect drawn((edit sketch) => sketch.write_right(0, "▲", Style {}, margin: 1)) == " ▲"
+}
+
 test "erasing takes the dots, and leaves a label" {
   text = drawn((edit sketch) => {
     sketch.line(at(0.0, 0.0), at(5.0, 0.0), low)

@@ -50,19 +50,14 @@ fn tag_style(flower: Flower) -> Style {
 
 // One dancer, seen close up behind a dial. Each run that she finishes is left in chalk.
 pub fn draw_close_up(edit sketch: Sketch, dancer: Dancer, chalk: Chalk, now: Millis) {
-  (center, radius) = (sketch.center(), sketch.radius())
-  speed = radius / F64(dial_span)
-  comb_art.draw_wax(edit sketch, radius * 0.26)
-  comb_art.draw_crowd(edit sketch, 7, radius * 0.4, now)
-  sketch.darken(center, radius)
-  draw_dial(edit sketch, speed)
-  draw_chalk(edit sketch, chalk, fresh_chalk, speed)
-  draw_notes(edit sketch, chalk, dancer.dance.level)
+  // The crowd comes first, so that the dial darkens it. The wax is on a layer below it.
+  comb_art.draw_crowd(edit sketch, 7, sketch.radius() * 0.4, now)
+  draw_dial(edit sketch, chalk, [], dancer.dance.level)
 
   runs = dancer.dance.runs
   if dancer.is_dancing(now) {
-    pose = comb_art.dancer_pose(dancer.dance, now, center, speed)
-    comb_art.draw_dancer(edit sketch, pose, radius * 0.44)
+    pose = comb_art.dancer_pose(dancer.dance, now, sketch.center(), dial_scale(sketch))
+    comb_art.draw_dancer(edit sketch, pose, sketch.radius() * 0.44)
     sketch.write_right(0, "run {runs.count(run => run.start <= now)} of {runs.size}", caption)
   } else {
     sketch.write_right(0, "she has gone", caption)
@@ -71,25 +66,37 @@ pub fn draw_close_up(edit sketch: Sketch, dancer: Dancer, chalk: Chalk, now: Mil
 
 // A page of the notebook, which is the close-up without the bees.
 pub fn draw_page(edit sketch: Sketch, sheet: Sheet, level: Level) {
-  speed = sketch.radius() / F64(dial_span)
-  comb_art.draw_wax(edit sketch, sketch.radius() * 0.26)
-  sketch.darken(sketch.center(), sketch.radius())
-  draw_dial(edit sketch, speed)
-
-  for other in sheet.behind { draw_chalk(edit sketch, other, pinned_chalk, speed) }
-  draw_chalk(edit sketch, sheet.chalk, fresh_chalk, speed)
-  draw_notes(edit sketch, sheet.chalk, level)
+  draw_dial(edit sketch, sheet.chalk, sheet.behind, level)
   sketch.write_right(0, sheet.heading, caption)
   if sheet.is_marked { sketch.write_right(sketch.rows - 2, "marked", caption) }
   if sheet.is_pinned { sketch.write_right(sketch.rows - 1, "pinned", caption) }
 }
 
-fn draw_chalk(edit sketch: Sketch, chalk: Chalk, ink: Ink, speed: F64) {
+// The dial on its wax, with this chalk and its notes, and any pinned chalk behind.
+fn draw_dial(edit sketch: Sketch, chalk: Chalk, behind: [Chalk], level: Level) {
+  comb_art.draw_wax(edit sketch, sketch.radius() * 0.26)
+  sketch.darken(sketch.center(), sketch.radius())
+  draw_face(edit sketch)
+  for other in behind { draw_chalk(edit sketch, other, pinned_chalk) }
+  draw_chalk(edit sketch, chalk, fresh_chalk)
+  draw_notes(edit sketch, chalk, level)
+}
+
+// How many dots long a run of this duration is on the dial.
+fn dial_length(sketch: Sketch, duration: Int) -> F64 {
+  sketch.radius() * F64(duration) / F64(dial_span)
+}
+
+// This is in dots to the millisecond. Multiplying by it rounds a little differently from
+// dial_length, so swapping one for the other would move a few tips by a cell.
+fn dial_scale(sketch: Sketch) -> F64 { dial_length(sketch, 1) }
+
+fn draw_chalk(edit sketch: Sketch, chalk: Chalk, ink: Ink) {
   // The ends of the runs are what the player averages, so no line covers them, and nor does the
   // dancer.
   pollen = Ink { ..ink, color: palette.color_of(chalk.pollen), layer: ink.layer + 3 }
   for run in chalk.runs {
-    tip = sketch.center().toward(F64(run.angle), speed * F64(run.duration))
+    tip = sketch.center().toward(F64(run.angle), dial_scale(sketch) * F64(run.duration))
     sketch.line(sketch.center(), tip, ink)
     sketch.ring(tip, sketch.radius() * 0.02, pollen)
   }
@@ -97,16 +104,16 @@ fn draw_chalk(edit sketch: Sketch, chalk: Chalk, ink: Ink, speed: F64) {
 
 // Draws the run that a bee would make for a place: the one that's aimed at, or the true one.
 pub fn draw_needle(edit sketch: Sketch, degrees: Int, meters: Int) {
-  length = sketch.radius() * F64(meters) / F64(dial_span)
-  tip = sketch.center().toward(F64(degrees), length)
+  tip = sketch.center().toward(F64(degrees), dial_length(sketch, meters))
   sketch.line(sketch.center(), tip, Ink { color: palette.sky, layer: 3 }, spacing: 2.0)
   sketch.label(tip, "+", Style { color: palette.sky, bold: true })
 }
 
-fn draw_dial(edit sketch: Sketch, speed: F64) {
+// A ring for each second, the line to the sun, and the angles around the rim.
+fn draw_face(edit sketch: Sketch) {
   (center, radius) = (sketch.center(), sketch.radius())
   for seconds in [1, 2] {
-    sketch.ring(center, speed * F64(seconds * 1000), dial, spacing: 3.0)
+    sketch.ring(center, dial_scale(sketch) * F64(seconds * 1000), dial, spacing: 3.0)
   }
 
   sketch.line(

@@ -1,9 +1,7 @@
 // Where on the map the next marker would go, as seen from the hives.
-import ./country { flight_range }
+import ./country { flight_range, min_dance_distance }
 import ./daylight { Millis, sun_at }
 import ./geometry { Angle, Meters, Point, turn, turn_between }
-
-const min_distance = 200
 
 pub data Aim { bearing: Angle = 0, distance: Meters = 1000 }
 
@@ -11,7 +9,7 @@ pub data Aim { bearing: Angle = 0, distance: Meters = 1000 }
 pub fn Aim.moved(self, degrees: Int, meters: Int) -> Aim {
   Aim {
     bearing: turn(@bearing, degrees),
-    distance: (@distance + meters).clamp(min_distance, flight_range),
+    distance: (@distance + meters).clamp(min_dance_distance, flight_range),
   }
 }
 

@@ -1,7 +1,7 @@
 // One day of foraging. Each forager rests, flies to a patch, comes home and dances for it.
 import random { Rng }
-import ./country { flight_range }
-import ./dance { Dance, Visit, min_dance_distance }
+import ./country { flight_range, min_dance_distance }
+import ./dance { Dance, Visit }
 import ./daylight { Millis, tick }
 import ./flowers { Day, Patch }
 import ./geometry { Point }

@@ -6,6 +6,7 @@ import ./comb_art
 import ./dancer { Dancer }
 import ./daylight { Millis, clock_text }
 import ./flowers { Flower }
+import ./geometry { signed }
 import ./levels { Level }
 import ./palette { caption, faint, sunlit }
 import ./sketch { Ink, Sketch, Spot }
@@ -131,10 +132,6 @@ fn draw_face(edit sketch: Sketch) {
       sketch.label(rim, signed(degrees), faint)
     }
   }
-}
-
-pub fn signed(degrees: Int) -> Text {
-  if degrees > 0 { "+{degrees}" } else { "{degrees}" }
 }
 
 // These go in the corners that the dial leaves free.

@@ -7,6 +7,9 @@ import ./levels { Level, flowers_of }
 // Bees fly no farther than this from the hives, in meters.
 pub const flight_range = 2000
 
+// Flowers nearer to the hives than this, in meters, need no directions.
+pub const min_dance_distance = 200
+
 // Each day's new patches are scattered around a point that moves this far, so hives that stay put
 // are left behind.
 const daily_spread = 600

@@ -1,13 +1,11 @@
 // The waggle dance. A run's angle from upright is the patch's bearing from the sun, and it lasts a
 // millisecond for each meter, so a second is a kilometer.
 import random { Rng }
+import ./country { min_dance_distance }
 import ./daylight { Millis, sun_at }
 import ./flowers { Bloom, Day, Patch }
 import ./geometry { Angle, Point, turn }
 import ./levels { Level }
-
-// Flowers nearer to the hives than this, in meters, need no directions.
-pub const min_dance_distance = 200
 
 // The time that a bee takes to circle back after a run.
 pub const return_time = 1400

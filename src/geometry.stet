@@ -1,4 +1,5 @@
-// Places and directions in the country, in whole meters and whole degrees.
+// Places and directions in the country, in whole meters and whole degrees, and how they're
+// written.
 
 // Far more than the wagon can travel in a season.
 pub type Coordinate = Int where -1_000_000 <= it <= 1_000_000
@@ -59,4 +60,10 @@ pub table compass_name(bearing: Angle) -> Str {
   248..=292 => "west"
   293..=337 => "north-west"
   else      => "north"
+}
+
+pub fn kilometers(meters: Int) -> Text { "{(F64(meters) / 1000.0).to_fixed(2)} km" }
+
+pub fn signed(degrees: Int) -> Text {
+  if degrees > 0 { "+{degrees}" } else { "{degrees}" }
 }

@@ -1,6 +1,5 @@
 // The words that teach the game: the title screen's menu, and the page of help.
 import extra/term_ui as ui
-import extra/tui { Style }
 import ./levels { Level }
 import ./palette { bright, plain, quiet }
 
@@ -22,16 +21,8 @@ pub fn menu(chosen: Level, best_honey: Map<Level, Int>) {
   ui.column(
     () => for level in Level.all {
       best = if best_honey.get(level) is some(jars) { "best {jars} of {level.goal}" } else { "" }
-      style = if level == chosen {
-        Style { ..plain, color: palette.sky, bold: true }
-      } else {
-        quiet
-      }
-
-      ui.label(
-        "{if level == chosen { "▸" } else { " " }} {level.title.pad_end(16)}{best}",
-        style: style,
-      )
+      (text, style) = palette.choice_line("{level.title.pad_end(16)}{best}", level == chosen)
+      ui.label(text, style: style)
     }
   )
 

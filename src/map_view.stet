@@ -239,5 +239,3 @@ fn draw_patch(edit sketch: Sketch, map: Projection, patch: Patch, symbol: Str) {
 
   sketch.label(spot, symbol, Style { color, bold: true })
 }
-
-pub fn kilometers(meters: Int) -> Text { "{(F64(meters) / 1000.0).to_fixed(2)} km" }

@@ -53,9 +53,9 @@ pub fn Markers.of_page(self, page: Size) -> List<Marker> {
   @all.filter(marker => marker.source?.page == page)
 }
 
-pub fn Markers.reward(self) -> Int {
-  finders_reward * @all.count(marker => marker.outcome is :found(_))
-}
+pub fn Markers.find_count(self) -> Size { @all.count(marker => marker.outcome is :found(_)) }
+
+pub fn Markers.reward(self) -> Int { finders_reward * @find_count() }
 
 spec fn is_on(marker: Marker, patch: Patch, reach: Int) -> Bool {
   patch.bloom_on(marker.day) is not none and marker.place.distance_to(patch.place) <= reach

@@ -16,6 +16,15 @@ pub const caption = Style { color: cream }
 pub const faint = Style { color: :rgb(175, 160, 130) }
 pub const sunlit = Style { color: gold, bold: true }
 
+// How a line looks in a list to choose from, where one is picked out.
+pub fn choice_line(text: Str, is_chosen: Bool) -> (Text, Style) {
+  if is_chosen {
+    ("▸ {text}", Style { ..plain, color: sky, bold: true })
+  } else {
+    ("  {text}", quiet)
+  }
+}
+
 pub table color_of(flower: Flower) -> Color {
   :clover    => :rgb(255, 140, 190)
   :mustard   => :rgb(240, 240, 70)

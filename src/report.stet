@@ -1,10 +1,8 @@
 // The beekeeper's words at dusk, and at the end of the season.
 import extra/term_ui as ui
 import extra/tui { Style }
-import ./comb_view { signed }
 import ./country { max_later_scatter }
-import ./geometry { Point, compass_name }
-import ./map_view { kilometers }
+import ./geometry { Point, compass_name, kilometers, signed }
 import ./markers { Marker, finders_reward }
 import ./notebook { Answer }
 import ./palette { bright, plain, quiet }
@@ -66,17 +64,13 @@ fn way_to(hives: Point, place: Point) -> Text {
 }
 
 fn choice(season: Season, name: Str, place: Point, is_chosen: Bool) {
-  jars = season.forecast(place).with_noun("jar", "jars")
-  if is_chosen {
-    entry("▸ {name}", jars, Style { ..plain, color: palette.sky, bold: true })
-  } else {
-    entry("  {name}", jars, quiet)
-  }
+  (text, style) = palette.choice_line(name, is_chosen)
+  entry(text, season.forecast(place).with_noun("jar", "jars"), style)
 }
 
 pub fn verdict(season: Season) {
   (level, missed) = (season.level(), season.missed_patches().size)
-  found = season.markers.reward() / finders_reward
+  found = season.markers.find_count()
   ui.label(if season.has_met_goal() { "A good season!" } else { "A lean season" }, style: bright)
   entry("{found} of {found + missed} patches found", "{season.markers.reward()}", plain)
   for index, harvest in season.harvests {

@@ -5,6 +5,7 @@ import ./app { App, Popup, Showing }
 import ./chalk { Chalk, Sheet }
 import ./comb_view
 import ./daylight { clock_text, sun_at, tick }
+import ./geometry { kilometers, signed }
 import ./guide
 import ./levels { Help, Level, help_on }
 import ./map_view
@@ -216,9 +217,9 @@ table reading_advice(help: Help) -> Str {
 fn map_half(app: App) {
   ui.column(width: :fill, () => {
     pane((edit sketch) => map_view.draw_by_day(edit sketch, app.season, app.aim, app.chalk()))
-    var reading = "aim {app.aim.bearing}°, {map_view.kilometers(app.aim.distance)}"
+    var reading = "aim {app.aim.bearing}°, {kilometers(app.aim.distance)}"
     if help_on(app.season.level()) is :needle | :readout {
-      reading += ", {comb_view.signed(app.aim_on_dial())} on the dial"
+      reading += ", {signed(app.aim_on_dial())} on the dial"
     }
 
     ui.label(reading, style: Style { ..plain, color: palette.sky }, align: :center)

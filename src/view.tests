@@ -1,4 +1,4 @@
-import ./game { Game, down, escape, left, right, up }
+import ./game { Game, down, escape, has_all, left, right, time_at, up }
 import ./geometry { Point, turn, turn_between }
 import ./levels { Level }
 
@@ -171,6 +171,24 @@ test "the season ends with a verdict, and the patches that were missed" {
   screen = game.press("ey\rey")
   expect screen.contains("A lean season") and screen.contains("0 of 6 patches found")
   expect screen.count("○") == 7  // One is in the legend.
+}
+
+test "README.md's first find goes as it says, however late before 06:07 I pause" {
+  var game = Game { app: App.new(7), session: ui.Session.new((80, 24)) }
+  expect game.screen().contains("▸ Clover Meadow")
+  _ = game.press("\r")
+  game.wait_until(each(0..time_at(6, 7) / tick) * tick)
+  expect game.press("pzzz").contains(" 6 ")
+  expect has_all(game.press("6zz"), [
+    "6 clover",
+    "she has gone",
+    "  1.7 1.6 1.6 1.7 1.7 1.6 1.6 1.6 s",
+    "page's sun 142°",
+  ])
+  expect game.press("ddd{right.repeat(2)}ww{up.repeat(3)}")
+    .contains("aim 51°, 1.65 km, -91 on the dial")
+  _ = game.press(" ey")
+  expect game.report().prose()[1] == "✿ clover, in full bloom, 29 m off +10"
 }
 
 test "a season can be won from the keyboard" {

@@ -237,25 +237,20 @@ fn comb_half(app: App) {
         align: :center,
       )
     }
-    :close_up(dancer) => {
-      chalk = app.notebook.chalk_of(dancer)
-      dial(
-        app,
-        chalk,
-        (edit sketch) => comb_view.draw_close_up(edit sketch, dancer, chalk, colony.now),
-      )
-    }
-    :page(open) => {
-      chalk = app.notebook.pages[open].chalk()
-      dial(app, chalk, (edit sketch) => comb_view.draw_page(edit sketch, app.sheet(open), level))
-    }
+    :close_up(dancer) => dial(
+      app,
+      (edit sketch, chalk) => comb_view.draw_close_up(edit sketch, dancer, chalk, colony.now),
+    )
+    :page(open) =>
+      dial(app, (edit sketch, _) => comb_view.draw_page(edit sketch, app.sheet(open), level))
   })
 }
 
 // A close-up or a page, with the level's needle over it and the stopwatch below.
-fn dial(app: App, chalk: Chalk, draw: fn(edit Sketch)) {
+fn dial(app: App, draw: fn(edit Sketch, Chalk)) {
+  chalk = app.chalk() else panic("only the whole comb has no chalk")
   pane((edit sketch) => {
-    draw(edit sketch)
+    draw(edit sketch, chalk)
     if help_on(app.season.level()) is :needle {
       comb_view.draw_needle(edit sketch, app.aim_on_dial(), app.aim.distance)
     }

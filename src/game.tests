@@ -147,7 +147,7 @@ pub fn Game.resized(self, size: (Int, Int)) -> Game {
   other
 }
 
-// No other test knows the layout. A season's screen has the header at its top and the keys at its
+// Where each part is. A season's screen has the header at its top and the keys at its
 // foot. By day the advice is above the keys, and each drawing has a line of readings below it.
 const header_rows = 1
 const key_rows = 1
